@@ -1,0 +1,3 @@
+# anybase
+
+A binary-to-text codec for any alphabet. SPEC.md describes it.
