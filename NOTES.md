@@ -15,3 +15,4 @@
 7. The text holds nothing but my symbols and my line breaks.
 
 ## Other rules
+- When two block sizes waste the same, the smaller is chosen.
