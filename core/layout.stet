@@ -13,6 +13,18 @@ pub type Layout { pub readonly radix: Radix, pub readonly widths: List<Size> }
   where widths.size >= 2
 
 pub fn Layout.new(radix: Radix, max_block_bytes: BlockLimit) -> Layout {
+  claim result.radix == radix, result.block_bytes() <= max_block_bytes
+  claim every bytes in 0..result.widths.size { result.widths[bytes] == width_for(radix, bytes) }
+
+  // No size within the limit takes fewer symbols per byte, and each smaller size takes more.
+  claim every bytes in 1..=max_block_bytes {
+    result.block_symbols() * bytes <= width_for(radix, bytes) * result.block_bytes()
+  }
+
+  claim every bytes in 1..result.block_bytes() {
+    result.block_symbols() * bytes < width_for(radix, bytes) * result.block_bytes()
+  }
+
   var widths = narrowest_widths(radix, max_block_bytes)
   widths.truncate(least_wasteful(widths) + 1)
   Layout { radix, widths }
@@ -26,18 +38,38 @@ pub fn Layout.block_symbols(self) -> Size { @widths[@widths.size - 1] }
 // beside those of the shorter inputs that already have that width. Two lengths can only share a
 // width if there are more than 256 symbols.
 fn narrowest_widths(radix: Radix, max_bytes: BlockLimit) -> List<Size> {
+  claim result.size == max_bytes + 1
+  claim every bytes in 0..result.size { result[bytes] == width_for(radix, bytes) }
+
   base = Nat.from_u64(u64(radix))
   var widths: List<Size> = [0], width: Size = 0
   var values = Nat.from_u64(1), texts = Nat.from_u64(1), used = Nat.from_u64(1)
-  for _ in 0..max_bytes {
+  for shorter in 0..max_bytes {
+    invariant widths.size == shorter + 1, width == width_for(radix, shorter)
+    invariant every bytes in 0..widths.size { widths[bytes] == width_for(radix, bytes) }
+    invariant values.value() == Int(256).power(shorter), texts.value() == radix.power(width)
+    invariant used.value() == texts_used(radix, shorter)
+
     values = values.shl(8)
     used = used.add(values)
+    prove values.value() == Int(256).power(shorter + 1)
     while used.compare(texts) > 0 {
+      invariant texts.value() == radix.power(width), width >= width_for(radix, shorter)
+      invariant if width == width_for(radix, shorter) {
+        used.value() == texts_used(radix, shorter) + values.value()
+      } else {
+        used.value() == values.value()
+          and not shares_width(radix, shorter + 1)
+          and width <= width_for(radix, shorter + 1)
+      }
+
+      proof fewest_digits(radix, values.value(), width)
       width += 1
       texts = texts.mul(base)
       used = values
     }
 
+    proof fewest_digits(radix, values.value(), width)
     widths.push(width)
   }
 
@@ -48,10 +80,78 @@ fn narrowest_widths(radix: Radix, max_bytes: BlockLimit) -> List<Size> {
 fn least_wasteful(widths: [Size]) -> Size {
   require widths.size >= 2
 
+  claim 1 <= result < widths.size
+  claim every bytes in 1..widths.size { widths[result] * bytes <= widths[bytes] * result }
+  claim every bytes in 1..result { widths[result] * bytes < widths[bytes] * result }
+
   var best: Size = 1
   for bytes in 2..widths.size {
+    invariant 1 <= best < bytes
+    invariant every other in 1..bytes { widths[best] * other <= widths[other] * best }
+    invariant every other in 1..best { widths[best] * other < widths[other] * best }
+
     if i128(widths[bytes]) * best < i128(widths[best]) * bytes { best = bytes }
   }
 
   best
+}
+
+// The rest of this file is the format's definition of a width, for the claims.
+
+// Inputs of one length share the width of those that are a byte shorter if there's room. Otherwise
+// they take the next width that holds them.
+pub spec fn width_for(radix: Radix, bytes: Int) -> Int { allotment(radix, bytes).0 }
+
+// How many texts of that width are taken, by this length and by the shorter ones that share it.
+pub spec fn texts_used(radix: Radix, bytes: Int) -> Int { allotment(radix, bytes).1 }
+
+spec fn shares_width(radix: Radix, bytes: Int) -> Bool {
+  texts_used(radix, bytes - 1) + Int(256).power(bytes) <= radix.power(width_for(radix, bytes - 1))
+}
+
+spec fn allotment(radix: Radix, bytes: Int) -> (Int, Int) {
+  claim result.0 >= 0, result.1 >= 1
+
+  if bytes <= 0 { return (0, 1) }
+  (width, used) = allotment(radix, bytes - 1)
+  values = Int(256).power(bytes)
+  if used + values <= radix.power(width) { return (width, used + values) }
+  (max(width + 1, digits_for(radix, values)), values)
+}
+
+// The fewest digits that can tell `count` things apart.
+spec fn digits_for(radix: Radix, count: Int) -> Int {
+  claim result >= 0, radix.power(result) >= count
+  claim result == 0 or radix.power(result - 1) < count
+
+  if count <= 1 { return 0 }
+  fewer = digits_for(radix, count - 1)
+  if radix.power(fewer) >= count { fewer } else { fewer + 1 }
+}
+
+// Whatever the definition says, no two inputs are ever forced to share a text.
+pub proof fn every_input_has_room(radix: Radix, bytes: Int) {
+  require bytes >= 0
+
+  claim Int(256).power(bytes) <= texts_used(radix, bytes) <= radix.power(width_for(radix, bytes))
+
+  fewest_digits(radix, Int(256).power(bytes), width_for(radix, bytes))
+}
+
+// With up to 256 symbols, marking the endings is free: one symbol fewer couldn't hold the bytes.
+pub proof fn no_symbol_is_spare(radix: Radix, bytes: Int) {
+  require radix <= 256, bytes >= 1
+
+  claim radix.power(width_for(radix, bytes) - 1) < Int(256).power(bytes)
+
+  if bytes > 1 { no_symbol_is_spare(radix, bytes - 1) }
+}
+
+proof fn fewest_digits(radix: Radix, count: Int, width: Int) {
+  require width >= 0
+
+  claim (radix.power(width) >= count) == (width >= digits_for(radix, count))
+
+  power_grows_with_exponent(radix, digits_for(radix, count), width)
+  power_grows_with_exponent(radix, width, digits_for(radix, count) - 1)
 }
