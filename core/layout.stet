@@ -34,6 +34,19 @@ pub fn Layout.block_bytes(self) -> Size { @widths.size - 1 }
 
 pub fn Layout.block_symbols(self) -> Size { @widths[@widths.size - 1] }
 
+// Returns the most bytes that are written in exactly this many symbols, within one block.
+pub fn Layout.longest_in(self, symbols: Size) -> Size? {
+  claim (result is none) == not @widths.has(symbols)
+  claim if result is some(bytes) { bytes < @widths.size and @widths[bytes] == symbols }
+
+  @widths.find_last(symbols)
+}
+
+// Whether a block's symbols hold exactly its bits, as in base 16, 32 and 64.
+pub fn Layout.is_bit_packed(self) -> Bool {
+  @radix.is_power_of_two() and @radix.trailing_zeros() * @block_symbols() == 8 * @block_bytes()
+}
+
 // Gives each number of bytes in turn the narrowest width that has room for all of its values,
 // beside those of the shorter inputs that already have that width. Two lengths can only share a
 // width if there are more than 256 symbols.
