@@ -16,3 +16,4 @@
 
 ## Other rules
 - When two block sizes waste the same, the smaller is chosen.
+- A symbol is one Unicode character, compared by its code. Case and accents are never folded.

@@ -2,3 +2,44 @@
 // A binary-to-text codec for an alphabet of your choice.
 
 pub module
+
+part encoder
+
+import ./core/alphabet { Alphabet }
+import ./core/base { Base, Digit, Shape }
+import ./core/endings
+import ./core/layout { Layout }
+
+pub type AlphabetError = alphabet.AlphabetError
+
+pub type Positive = Int where it >= 1
+
+pub data Options {
+  // The most bytes in a block. A larger limit may save symbols, but the time to make the codec, and
+  // to convert one block, grows with its square.
+  max_block_bytes: Positive = 8,
+}
+
+// A codec never changes, and is cheap to copy.
+pub type Codec { alphabet: Frozen<Alphabet>, layout: Frozen<Layout>, base: Frozen<Base> }
+
+// Each character of `symbols` is one symbol, and the first stands for zero.
+pub fn Codec.new(symbols: Str, options: Options = Options {}) -> Codec fails AlphabetError {
+  chosen = Alphabet(symbols.char_list())
+  Codec {
+    layout: Frozen.of(Layout(chosen.radix(), options.max_block_bytes)),
+    base: Frozen.of(Base(chosen.radix())),
+    alphabet: Frozen.of(chosen),
+  }
+}
+
+// The number of bytes in a whole block.
+pub fn Codec.block_bytes(self) -> Size { @layout.block_bytes() }
+
+// The number of symbols that a whole block becomes.
+pub fn Codec.block_symbols(self) -> Size { @layout.block_symbols() }
+
+fn Codec.shape(self) -> Shape { Shape { bytes: @block_bytes(), digits: @block_symbols() } }
+
+// Long input is handled in pieces of about this many bytes, so that their digits stay in the cache.
+const piece_size = 4096

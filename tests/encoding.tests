@@ -1,0 +1,59 @@
+import anybase { Codec, Options }
+import codec
+import ./model { Model }
+import ./samples
+
+test "decimal digits, worked by hand" {
+  digits = Codec(samples.decimal, Options { max_block_bytes: 2 })
+  expect (digits.block_bytes(), digits.block_symbols()) == (2, 5)
+  expect digits.encode([]) == ""
+  expect digits.encode([0]) == "000"
+  expect digits.encode([0, 0]) == "00000"
+  expect digits.encode([255, 255, 0, 1, 7]) == "6553500001007"
+}
+
+test "the examples of RFC 4648 and Z85" {
+  expected = ["", "MY", "MZXQ", "MZXW6", "MZXW6YQ", "MZXW6YTB", "MZXW6YTBOI"]
+  for size, text in expected {
+    expect Codec(samples.base32).encode("foobar"[..size]) == text
+  }
+
+  expect Codec(samples.z85).encode([0x86, 0x4f, 0xd2, 0x6f, 0xb5, 0x59, 0xf7, 0x5b]) == "HelloWorld"
+}
+
+test "base 16 and base 64 are the standard library's, without padding" (bytes: List<u8>) {
+  expect Codec("0123456789abcdef").encode(bytes) == codec.hex(bytes)
+  expect Codec(samples.base64).encode(bytes) == codec.base64(bytes).trim_end_chars("=")
+}
+
+test "an alphabet that can't work is refused" {
+  expect Codec("") fails :too_few_symbols
+  expect Codec("é") fails :too_few_symbols
+  expect Codec("abcb") fails :repeated_symbol('b')
+}
+
+type Count = Int where 2 <= it <= 300
+type Limit = Int where 1 <= it <= 20
+
+test "any stream matches the model" (count: Count, limit: Limit, bytes: List<u8>, cuts: List<u8>) {
+  symbols = samples.symbols(count)
+  var encoder = Codec(symbols, Options { max_block_bytes: limit }).encoder(), text = ""
+  for chunk in samples.cut(bytes, cuts) { text.add(encoder.push(chunk)) }
+  expect text + encoder.finish() == Model(symbols, limit).encode(bytes)
+}
+
+test "every length matches the model in a large alphabet" {
+  symbols = samples.symbols(each(257, 2048, 0x1_0000, 0x1_0100, 70_000))
+  large = Codec(symbols, Options { max_block_bytes: 16 })
+  model = Model(symbols, 16)
+  for size in 0..35 {
+    for bytes in [List.filled(size, u8(0)), List.filled(size, u8(255)), samples.noise(size)] {
+      expect large.encode(bytes) == model.encode(bytes)
+    }
+  }
+}
+
+test "an input of several pieces matches the model" {
+  bytes = samples.noise(10_000)
+  expect Codec(samples.decimal).encode(bytes) == Model(samples.decimal, 8).encode(bytes)
+}
