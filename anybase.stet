@@ -3,7 +3,7 @@
 
 pub module
 
-part encoder
+part encoder, decoder
 
 import ./core/alphabet { Alphabet }
 import ./core/base { Base, Digit, Shape }

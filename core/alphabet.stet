@@ -1,4 +1,4 @@
-// Turns digits into symbols.
+// Turns digits into symbols, and symbols into digits.
 
 import ./base { Digit }
 import ./layout { Radix }
@@ -21,21 +21,53 @@ pub fn describe(char: Char) -> Text {
 }
 
 // A symbol's position is its digit.
-pub type Alphabet { pub readonly symbols: List<Char> } where symbols.size >= 2
+pub type Alphabet { pub readonly symbols: List<Char>, digits: Map<Char, Digit> }
+  where symbols.size >= 2
 
 pub fn Alphabet.new(take symbols: List<Char>) -> Alphabet fails AlphabetError {
   if symbols.size < 2 { fail :too_few_symbols }
-  var seen = Set<Char>()
-  for symbol in symbols {
-    if seen.has(symbol) { fail :repeated_symbol(symbol) }
-    seen.add(symbol)
+  var digits = Map<Char, Digit>()
+  for digit, symbol in symbols {
+    if digits.has(symbol) { fail :repeated_symbol(symbol) }
+    digits[symbol] = Digit(digit)
   }
 
-  Alphabet { symbols }
+  Alphabet { symbols, digits }
 }
 
 pub fn Alphabet.radix(self) -> Radix { @symbols.size }
 
 pub fn Alphabet.spell(self, digits: [Digit], edit text: Text) {
   for digit in digits { text.push_char(@symbols[digit]) }
+}
+
+// Appends the digit of each symbol in the text, up to the first thing that isn't one. Returns the
+// number of bytes before that.
+pub fn Alphabet.scan(self, text: [u8], edit digits: List<Digit>) -> Size {
+  claim result <= text.size
+
+  var at: Size = 0
+  while text.decode_char(at) is some((char, size)) {
+    decreases text.size - at
+
+    digits.push(@digits.get(char) else break)
+    at += size
+  }
+
+  at
+}
+
+// Returns where the last `count` symbols of the text begin, or none if it doesn't have that many.
+pub fn Alphabet.find_last_symbols(self, text: [u8], count: Size) -> Size? {
+  require count >= 1
+
+  var left = count
+  for at in reverse 0..text.size {
+    if text.decode_char(at) is some((char, _)) and @digits.has(char) {
+      left -= 1
+      if left == 0 { return at }
+    }
+  }
+
+  none
 }
