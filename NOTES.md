@@ -18,3 +18,4 @@
 - When two block sizes waste the same, the smaller is chosen.
 - A symbol is one Unicode character, compared by its code. Case and accents are never folded.
 - Of several problems in a text, the first that can be seen while reading from the start is reported. A bad character inside a block is reported in place of that block.
+- A line break goes only between lines, so the text never ends with one. Decoding doesn't check where the breaks fall.

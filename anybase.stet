@@ -18,18 +18,37 @@ pub data Options {
   // The most bytes in a block. A larger limit may save symbols, but the time to make the codec, and
   // to convert one block, grows with its square.
   max_block_bytes: Positive = 8,
+
+  // The number of symbols on each line, or none for one unbroken line.
+  line_width: Positive? = none,
+
+  // What goes between lines. If there's a `line_width`, decoding skips these characters anywhere.
+  line_break: Text = "\n",
+
+  // Other characters that decoding skips.
+  ignored: Text = "",
 }
 
 // A codec never changes, and is cheap to copy.
-pub type Codec { alphabet: Frozen<Alphabet>, layout: Frozen<Layout>, base: Frozen<Base> }
+pub type Codec {
+  alphabet: Frozen<Alphabet>,
+  layout: Frozen<Layout>,
+  base: Frozen<Base>,
+  lines: Frozen<Lines>?,
+}
+
+data Lines { width: Positive, separator: Text }
 
 // Each character of `symbols` is one symbol, and the first stands for zero.
 pub fn Codec.new(symbols: Str, options: Options = Options {}) -> Codec fails AlphabetError {
-  chosen = Alphabet(symbols.char_list())
+  lines = options.line_width.map(width => Frozen.of(Lines { width, separator: options.line_break }))
+  separators = options.ignored + (lines?.separator else "")
+  chosen = Alphabet(symbols.char_list(), separators.char_list())
   Codec {
     layout: Frozen.of(Layout(chosen.radix(), options.max_block_bytes)),
     base: Frozen.of(Base(chosen.radix())),
     alphabet: Frozen.of(chosen),
+    lines,
   }
 }
 

@@ -12,6 +12,7 @@ pub unique type Encoder {
   codec: Codec,
   pending: List<u8> = [],    // less than a block
   digits: List<Digit> = [],  // scratch space
+  column: Size = 0,          // symbols on the current line
 }
 
 pub fn Codec.encoder(self) -> Encoder { Encoder { codec: self } }
@@ -57,4 +58,21 @@ fn Encoder.write_blocks(edit self, bytes: [u8], edit text: Text) {
   @write_digits(edit text)
 }
 
-fn Encoder.write_digits(edit self, edit text: Text) { @codec.alphabet.spell(@digits, edit text) }
+// A break is written only when a symbol follows it, so the text never ends with one.
+fn Encoder.write_digits(edit self, edit text: Text) {
+  lines = @codec.lines else return @codec.alphabet.spell(@digits, edit text)
+  var rest = @digits[..]
+  while not rest.is_empty() {
+    decreases rest.size
+
+    if @column >= lines.width {
+      text.add(lines.separator)
+      @column = 0
+    }
+
+    line = rest.first_items(lines.width - @column)
+    @codec.alphabet.spell(line, edit text)
+    @column += line.size
+    rest = rest[line.size..]
+  }
+}

@@ -3,13 +3,14 @@
 import ./base { Digit }
 import ./layout { Radix }
 
-pub type AlphabetError = too_few_symbols | repeated_symbol(Char)
+pub type AlphabetError = too_few_symbols | repeated_symbol(Char) | separator_is_symbol(Char)
 
 AlphabetError is Shown {
   fn text(self) -> Text {
     match self {
       :too_few_symbols => "an alphabet needs at least two symbols"
       :repeated_symbol(symbol) => "the alphabet has {describe(symbol)} more than once"
+      :separator_is_symbol(char) => "{describe(char)} can't be both a symbol and a separator"
     }
   }
 }
@@ -21,10 +22,13 @@ pub fn describe(char: Char) -> Text {
 }
 
 // A symbol's position is its digit.
-pub type Alphabet { pub readonly symbols: List<Char>, digits: Map<Char, Digit> }
-  where symbols.size >= 2
+pub type Alphabet {
+  pub readonly symbols: List<Char>,
+  digits: Map<Char, Digit>,
+  separators: Set<Char>,
+} where symbols.size >= 2
 
-pub fn Alphabet.new(take symbols: List<Char>) -> Alphabet fails AlphabetError {
+pub fn Alphabet.new(take symbols: List<Char>, separators: [Char]) -> Alphabet fails AlphabetError {
   if symbols.size < 2 { fail :too_few_symbols }
   var digits = Map<Char, Digit>()
   for digit, symbol in symbols {
@@ -32,7 +36,11 @@ pub fn Alphabet.new(take symbols: List<Char>) -> Alphabet fails AlphabetError {
     digits[symbol] = Digit(digit)
   }
 
-  Alphabet { symbols, digits }
+  if separators.first_where(char => digits.has(char)) is some(char) {
+    fail :separator_is_symbol(char)
+  }
+
+  Alphabet { symbols, digits, separators: Set.of(separators) }
 }
 
 pub fn Alphabet.radix(self) -> Radix { @symbols.size }
@@ -41,8 +49,8 @@ pub fn Alphabet.spell(self, digits: [Digit], edit text: Text) {
   for digit in digits { text.push_char(@symbols[digit]) }
 }
 
-// Appends the digit of each symbol in the text, up to the first thing that isn't one. Returns the
-// number of bytes before that.
+// Appends the digit of each symbol in the text, up to the first thing that's neither a symbol nor a
+// separator. Returns the number of bytes before that.
 pub fn Alphabet.scan(self, text: [u8], edit digits: List<Digit>) -> Size {
   claim result <= text.size
 
@@ -50,7 +58,12 @@ pub fn Alphabet.scan(self, text: [u8], edit digits: List<Digit>) -> Size {
   while text.decode_char(at) is some((char, size)) {
     decreases text.size - at
 
-    digits.push(@digits.get(char) else break)
+    if @digits.get(char) is some(digit) {
+      digits.push(digit)
+    } else if not @separators.has(char) {
+      break
+    }
+
     at += size
   }
 
