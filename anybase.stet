@@ -19,6 +19,9 @@ pub data Options {
   // to convert one block, grows with its square.
   max_block_bytes: Positive = 8,
 
+  // Puts the symbols in order of their codes, so that inputs of equal length sort like their texts.
+  sortable: Bool = false,
+
   // The number of symbols on each line, or none for one unbroken line.
   line_width: Positive? = none,
 
@@ -43,7 +46,9 @@ data Lines { width: Positive, separator: Text }
 pub fn Codec.new(symbols: Str, options: Options = Options {}) -> Codec fails AlphabetError {
   lines = options.line_width.map(width => Frozen.of(Lines { width, separator: options.line_break }))
   separators = options.ignored + (lines?.separator else "")
-  chosen = Alphabet(symbols.char_list(), separators.char_list())
+  var chars = symbols.char_list()
+  if options.sortable { chars.sort() }
+  chosen = Alphabet(chars, separators.char_list())
   Codec {
     layout: Frozen.of(Layout(chosen.radix(), options.max_block_bytes)),
     base: Frozen.of(Base(chosen.radix())),
@@ -51,6 +56,12 @@ pub fn Codec.new(symbols: Str, options: Options = Options {}) -> Codec fails Alp
     lines,
   }
 }
+
+// The symbols, starting with the one that stands for zero.
+pub fn Codec.symbols(self) -> Text { Text.from_chars(@alphabet.symbols) }
+
+// Whether inputs of equal length sort like their texts, compared by bytes or by character codes.
+pub fn Codec.keeps_order(self) -> Bool { @alphabet.symbols.is_sorted() }
 
 // The number of bytes in a whole block.
 pub fn Codec.block_bytes(self) -> Size { @layout.block_bytes() }

@@ -1,0 +1,38 @@
+import anybase { Codec, Options }
+import ./samples
+
+test "the symbols are sorted only when that's asked for" {
+  given = Codec("bAa9")
+  expect given.symbols() == "bAa9" and not given.keeps_order()
+  expect given.encode([0]) > given.encode([1])
+
+  sorted = Codec("bAa9", Options { sortable: true })
+  expect sorted.symbols() == "9Aab" and sorted.keeps_order()
+  expect Codec(samples.decimal).keeps_order()
+}
+
+test "counting up in bytes counts up in text" {
+  symbols = each(samples.base64, samples.z85, "😀z€é\u{ffff}", samples.symbols(0x1_0100))
+  codec = Codec(symbols, Options { sortable: true, max_block_bytes: each(2, 8) })
+  for size in [1, 2, 3, 8] {
+    count = if size == 1 { 256 } else { 300 }
+    texts = List.filled_by(count, n => codec.encode(u64(n).be_bytes().last_items(size)))
+    for n in 1..count { expect texts[n - 1] < texts[n] }
+  }
+}
+
+type Count = Int where 2 <= it <= 300
+type Limit = Int where 1 <= it <= 20
+
+test "inputs of equal length keep their order" (
+  count: Count,
+  limit: Limit,
+  common: List<u8>,
+  rest: List<(u8, u8)>,
+) {
+  backwards = Text.from_chars(samples.symbols(count).char_list().reversed())
+  codec = Codec(backwards, Options { sortable: true, max_block_bytes: limit, line_width: 7 })
+  a = common + rest.map(pair => pair.0)
+  b = common + rest.map(pair => pair.1)
+  expect (codec.encode(a) < codec.encode(b)) == (a < b)
+}
