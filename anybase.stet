@@ -3,7 +3,7 @@
 
 pub module
 
-part encoder, decoder
+part encoder, decoder, lengths
 
 import ./core/alphabet { Alphabet }
 import ./core/base { Base, Digit, Shape }

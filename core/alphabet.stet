@@ -45,6 +45,11 @@ pub fn Alphabet.new(take symbols: List<Char>, separators: [Char]) -> Alphabet fa
 
 pub fn Alphabet.radix(self) -> Radix { @symbols.size }
 
+// The most bytes of UTF-8 that one symbol takes.
+pub fn Alphabet.widest_symbol(self) -> Size {
+  (@symbols.max() else panic("an alphabet has symbols")).utf8_size()
+}
+
 pub fn Alphabet.spell(self, digits: [Digit], edit text: Text) {
   for digit in digits { text.push_char(@symbols[digit]) }
 }

@@ -8,7 +8,7 @@
 // ending is filled out with zeros to a whole block, and only the symbols that it needs are kept.
 
 import ./base { Base, Digit, Shape }
-import ./layout { Layout }
+import ./layout { Layout, widths_rise }
 
 pub fn write(layout: Layout, base: Base, ending: [u8]) -> List<Digit> {
   require 1 <= ending.size < layout.block_bytes()
@@ -20,6 +20,7 @@ pub fn write(layout: Layout, base: Base, ending: [u8]) -> List<Digit> {
     var block = copy ending
     block.grow_to(layout.block_bytes(), 0)
     var digits = digits_of(base, block, layout.block_symbols())
+    proof widths_rise(layout.radix, ending.size, layout.block_bytes())
     digits.truncate(width)
     return digits
   }

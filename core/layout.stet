@@ -11,10 +11,10 @@ pub type BlockLimit = Int where it >= 1
 // others are for the short endings.
 pub type Layout { pub readonly radix: Radix, pub readonly widths: List<Size> }
   where widths.size >= 2
+  claim every bytes in 0..@widths.size { @widths[bytes] == width_for(@radix, bytes) }
 
 pub fn Layout.new(radix: Radix, max_block_bytes: BlockLimit) -> Layout {
   claim result.radix == radix, result.block_bytes() <= max_block_bytes
-  claim every bytes in 0..result.widths.size { result.widths[bytes] == width_for(radix, bytes) }
 
   // No size within the limit takes fewer symbols per byte, and each smaller size takes more.
   claim every bytes in 1..=max_block_bytes {
@@ -38,8 +38,32 @@ pub fn Layout.block_symbols(self) -> Size { @widths[@widths.size - 1] }
 pub fn Layout.longest_in(self, symbols: Size) -> Size? {
   claim (result is none) == not @widths.has(symbols)
   claim if result is some(bytes) { bytes < @widths.size and @widths[bytes] == symbols }
+  claim if result is some(bytes) { not @widths[bytes + 1..].has(symbols) }
 
   @widths.find_last(symbols)
+}
+
+// Returns the number of symbols for an input of this size.
+pub fn Layout.symbols_for(self, bytes: Size) -> Int {
+  claim result == @text_width(bytes)
+
+  bytes / @block_bytes() * @block_symbols() + @widths[bytes % @block_bytes()]
+}
+
+// Returns the size of the longest input that has this many symbols, or none if no input does.
+pub fn Layout.most_bytes_for(self, symbols: Size) -> Int? {
+  claim if result is some(most) { most >= 0 and @text_width(most) == symbols }
+
+  // A buffer of this size is never too small, and with up to 256 symbols it's exactly filled.
+  claim every bytes: Size {
+    if @text_width(bytes) == symbols {
+      result is some(most) and bytes <= most and (@radix > 256 or bytes == most)
+    }
+  } by {
+    size_follows_from_width(self, bytes)
+  }
+
+  symbols / @block_symbols() * @block_bytes() + try @longest_in(symbols % @block_symbols())
 }
 
 // Whether a block's symbols hold exactly its bits, as in base 16, 32 and 64.
@@ -111,6 +135,11 @@ fn least_wasteful(widths: [Size]) -> Size {
 
 // The rest of this file is the format's definition of a width, for the claims.
 
+// The number of symbols in an input's whole blocks and its ending.
+pub spec fn Layout.text_width(self, bytes: Int) -> Int {
+  bytes / @block_bytes() * @block_symbols() + width_for(@radix, bytes % @block_bytes())
+}
+
 // Inputs of one length share the width of those that are a byte shorter if there's room. Otherwise
 // they take the next width that holds them.
 pub spec fn width_for(radix: Radix, bytes: Int) -> Int { allotment(radix, bytes).0 }
@@ -158,6 +187,45 @@ pub proof fn no_symbol_is_spare(radix: Radix, bytes: Int) {
   claim radix.power(width_for(radix, bytes) - 1) < Int(256).power(bytes)
 
   if bytes > 1 { no_symbol_is_spare(radix, bytes - 1) }
+}
+
+pub proof fn widths_rise(radix: Radix, shorter: Int, longer: Int) {
+  require 0 <= shorter <= longer
+
+  claim width_for(radix, shorter) <= width_for(radix, longer)
+  claim if shorter < longer and (radix <= 256 or shorter == 0) {
+    width_for(radix, shorter) < width_for(radix, longer)
+  }
+
+  if shorter < longer {
+    widths_rise(radix, shorter, longer - 1)
+    if longer > 1 and radix <= 256 { no_symbol_is_spare(radix, longer - 1) }
+  }
+}
+
+// An ending that's as wide as a block counts as one more block.
+proof fn size_follows_from_width(layout: Layout, bytes: Size) {
+  spec blocks = bytes / layout.block_bytes()
+  spec ending = bytes % layout.block_bytes()
+  spec width = layout.widths[ending]
+  spec symbols = layout.text_width(bytes)
+
+  claim if width < layout.block_symbols() {
+    symbols / layout.block_symbols() == blocks and symbols % layout.block_symbols() == width
+  } else {
+    layout.radix > 256
+      and symbols / layout.block_symbols() == blocks + 1
+      and symbols % layout.block_symbols() == 0
+  }
+
+  claim every other in ending + 1..layout.widths.size {
+    layout.radix > 256 or layout.widths[other] > width
+  } by {
+    widths_rise(layout.radix, ending, other)
+  }
+
+  widths_rise(layout.radix, ending, layout.block_bytes())
+  widths_rise(layout.radix, 0, layout.block_bytes())
 }
 
 proof fn fewest_digits(radix: Radix, count: Int, width: Int) {
