@@ -21,26 +21,50 @@ pub fn describe(char: Char) -> Text {
   if char.is_unsafe_to_print() or char.is_space() { code } else { "'{char}' ({code})" }
 }
 
+// What a character means to a decoder: its digit, or one of two values above every digit.
+type Meaning = u32
+
+const separator: Meaning = 1 << 30
+const unknown: Meaning = 1 << 31
+
 // A symbol's position is its digit.
 pub type Alphabet {
   pub readonly symbols: List<Char>,
-  digits: Map<Char, Digit>,
-  separators: Set<Char>,
+  meanings: Map<Char, Meaning>,
+
+  // These repeat the ASCII part of the two above, for speed.
+  ascii_symbols: [Ascii; 128]?,  // none unless all of them are ASCII
+  byte_meanings: [Meaning; 256],
 } where symbols.size >= 2
 
 pub fn Alphabet.new(take symbols: List<Char>, separators: [Char]) -> Alphabet fails AlphabetError {
   if symbols.size < 2 { fail :too_few_symbols }
-  var digits = Map<Char, Digit>()
+  var meanings = Map<Char, Meaning>()
   for digit, symbol in symbols {
-    if digits.has(symbol) { fail :repeated_symbol(symbol) }
-    digits[symbol] = Digit(digit)
+    if meanings.has(symbol) { fail :repeated_symbol(symbol) }
+    meanings[symbol] = Digit(digit)
   }
 
-  if separators.first_where(char => digits.has(char)) is some(char) {
-    fail :separator_is_symbol(char)
+  for char in separators {
+    if meanings.get_or_insert(char, separator) != separator { fail :separator_is_symbol(char) }
   }
 
-  Alphabet { symbols, digits, separators: Set.of(separators) }
+  var byte_meanings = [unknown; 256]
+  for char, meaning in meanings {
+    if Int(char) < 128 { byte_meanings[Int(char)] = meaning }
+  }
+
+  Alphabet { ascii_symbols: as_ascii(symbols), symbols, meanings, byte_meanings }
+}
+
+fn as_ascii(symbols: [Char]) -> [Ascii; 128]? {
+  var ascii = [Ascii(0); 128]
+  for digit, symbol in symbols {
+    byte = try Ascii.of(Int(symbol))
+    ascii[digit] = byte
+  }
+
+  ascii
 }
 
 pub fn Alphabet.radix(self) -> Radix { @symbols.size }
@@ -51,7 +75,17 @@ pub fn Alphabet.widest_symbol(self) -> Size {
 }
 
 pub fn Alphabet.spell(self, digits: [Digit], edit text: Text) {
-  for digit in digits { text.push_char(@symbols[digit]) }
+  ascii = @ascii_symbols else {
+    for digit in digits { text.push_char(@symbols[digit]) }
+    return
+  }
+
+  var spelled = [Ascii(0); 256]
+  for run in digits.chunks(spelled.size) {
+    edit part = spelled[..run.size]
+    for i, digit in run { part[i] = ascii[digit] }
+    text.add(part.as_str())
+  }
 }
 
 // Appends the digit of each symbol in the text, up to the first thing that's neither a symbol nor a
@@ -59,20 +93,59 @@ pub fn Alphabet.spell(self, digits: [Digit], edit text: Text) {
 pub fn Alphabet.scan(self, text: [u8], edit digits: List<Digit>) -> Size {
   claim result <= text.size
 
-  var at: Size = 0
-  while text.decode_char(at) is some((char, size)) {
+  var at: Size = 0, count = digits.size
+  digits.grow_by(text.size, 0)
+  while at < text.size {
     decreases text.size - at
 
-    if @digits.get(char) is some(digit) {
-      digits.push(digit)
-    } else if not @separators.has(char) {
-      break
+    if text[at] < 128 {
+      run = @scan_ascii_symbols(text[at..], edit digits[count..])
+      at += run
+      count += run
     }
 
+    (char, size) = text.decode_char(at) else break
+    meaning = @meaning(char)
+    if meaning == unknown { break }
+    digits[count] = meaning
+    count += Int(meaning != separator)
     at += size
   }
 
+  digits.truncate(count)
   at
+}
+
+// Reads the ASCII symbols at the start of the text, 8 at a time, and returns how many there are.
+// It may overwrite the digits after those.
+inline fn Alphabet.scan_ascii_symbols(self, text: [u8], edit digits: [Digit]) -> Size {
+  require digits.size >= text.size
+
+  claim result <= text.size
+
+  var at: Size = 0
+  while at + 8 <= text.size {
+    var combined: Meaning = 0
+    for i in 0..8 {
+      meaning = @byte_meanings[text[at + i]]
+      digits[at + i] = meaning
+      combined |= meaning
+    }
+
+    if combined >= separator { break }
+    at += 8
+  }
+
+  while at < text.size and @byte_meanings[text[at]] < separator {
+    digits[at] = @byte_meanings[text[at]]
+    at += 1
+  }
+
+  at
+}
+
+fn Alphabet.meaning(self, char: Char) -> Meaning {
+  if Int(char) < 128 { @byte_meanings[Int(char)] } else { @meanings.get(char) else unknown }
 }
 
 // Returns where the last `count` symbols of the text begin, or none if it doesn't have that many.
@@ -81,7 +154,7 @@ pub fn Alphabet.find_last_symbols(self, text: [u8], count: Size) -> Size? {
 
   var left = count
   for at in reverse 0..text.size {
-    if text.decode_char(at) is some((char, _)) and @digits.has(char) {
+    if text.decode_char(at) is some((char, _)) and @meaning(char) < separator {
       left -= 1
       if left == 0 { return at }
     }
