@@ -6,8 +6,9 @@ pub module
 part encoder, decoder, lengths
 
 import ./core/alphabet { Alphabet }
-import ./core/base { Base, Digit, Shape }
+import ./core/base { Base, Shape }
 import ./core/endings
+import ./core/group { Digit }
 import ./core/layout { Layout }
 
 pub type AlphabetError = alphabet.AlphabetError

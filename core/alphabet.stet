@@ -1,6 +1,6 @@
 // Turns digits into symbols, and symbols into digits.
 
-import ./base { Digit }
+import ./group { Digit }
 import ./layout { Radix }
 
 pub type AlphabetError = too_few_symbols | repeated_symbol(Char) | separator_is_symbol(Char)

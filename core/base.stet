@@ -1,13 +1,12 @@
 // Converts blocks of bytes to blocks of digits and back. Both are numbers of a fixed width, with
 // the most significant part first, so leading zeros and order are kept.
 
+import ./group { Digit, Group }
 import ./layout { Radix }
 
-pub type Digit = u32
-
-// A block is held as limbs of 64 bits, and converted a group of digits at a time.
-pub type Base { radix: u64, group_digits: Size, group_values: u64 }
-  where radix >= 2, group_digits >= 1, group_values >= 2
+// A block is held as limbs of 64 bits, and converted a group of digits at a time. `groups[i]` is
+// the group of i + 1 digits, and the last is the widest that stays below 2^63.
+pub type Base { groups: List<Group> } where groups.size >= 1
 
 // The size of one block, on each side.
 pub data Shape { bytes: Size, digits: Size } where bytes >= 1, digits >= 1
@@ -18,22 +17,18 @@ pub fn Shape.fits(self, bytes: Size, digits: Size) -> Bool {
 }
 
 pub fn Base.new(radix: Radix) -> Base {
-  var group_digits: Size = 1, group_values = radix
-  while group_values.checked_mul(radix) is some(more) {
-    group_digits += 1
-    group_values = more
-  }
-
-  Base { radix: u64(radix), group_digits, group_values: u64(group_values) }
+  var groups: List<Group> = [Group.first(radix)]
+  while groups[groups.size - 1].wider() is some(group) { groups.push(group) }
+  Base { groups }
 }
 
 // Fills `digits` from `bytes`. The shape needs enough digits for each block's number.
 pub fn Base.to_digits(self, shape: Shape, bytes: [u8], edit digits: [Digit]) {
   require shape.fits(bytes.size, digits.size)
 
-  count = bytes.size / shape.bytes
+  if @word_group(shape) is some(group) { return words_to_digits(group, shape, bytes, edit digits) }
   var limbs = List.filled(shape.bytes.ceil_div(8), u64(0))
-  for block in 0..count {
+  for block in 0..bytes.size / shape.bytes {
     load_limbs(bytes.chunk(block, shape.bytes), edit limbs)
     @limbs_to_digits(edit limbs, edit digits.chunk(block, shape.digits))
   }
@@ -44,6 +39,7 @@ pub fn Base.to_digits(self, shape: Shape, bytes: [u8], edit digits: [Digit]) {
 pub fn Base.to_bytes(self, shape: Shape, digits: [Digit], edit bytes: [u8]) -> Size {
   require shape.fits(bytes.size, digits.size)
 
+  if @word_group(shape) is some(group) { return digits_to_words(group, shape, digits, edit bytes) }
   count = bytes.size / shape.bytes
   var limbs = List.filled(shape.bytes.ceil_div(8), u64(0))
   for block in 0..count {
@@ -54,83 +50,123 @@ pub fn Base.to_bytes(self, shape: Shape, digits: [Digit], edit bytes: [u8]) -> S
   count
 }
 
-// Divides the limbs down to zero. Each remainder is the next group of digits from the right.
+// Returns the group for a whole block, if a block is small enough to need no limbs.
+fn Base.word_group(self, shape: Shape) -> Group? {
+  if shape.bytes <= 8 { @groups.get(shape.digits - 1) } else { none }
+}
+
+// Calls `f` with the width as a constant if it's a common one, so that loops over it are unrolled.
+inline fn unrolled<T>(width: Size, f: fn(Size) -> T) -> T {
+  match width {
+    2 => f(2)
+    3 => f(3)
+    4 => f(4)
+    5 => f(5)
+    8 => f(8)
+    else => f(width)
+  }
+}
+
+fn words_to_digits(group: Group, shape: Shape, bytes: [u8], edit digits: [Digit]) {
+  require shape.bytes <= 8
+
+  unrolled(shape.digits, width => {
+    for block in 0..bytes.size / shape.bytes {
+      word = load_word(bytes[block * shape.bytes..], shape.bytes)
+      group.write(word, edit digits.chunk(block, width))
+    }
+  })
+}
+
+fn digits_to_words(group: Group, shape: Shape, digits: [Digit], edit bytes: [u8]) -> Size {
+  require shape.bytes <= 8
+
+  count = bytes.size / shape.bytes
+  unrolled(shape.digits, width => {
+    for block in 0..count {
+      word = group.read(digits.chunk(block, width))
+      if not store_word(word, edit bytes[block * shape.bytes..], shape.bytes) { return block }
+    }
+
+    count
+  })
+}
+
+// Divides the limbs down, and each remainder is the next group of digits from the right.
 fn Base.limbs_to_digits(self, edit limbs: [u64], edit digits: [Digit]) {
-  var end = digits.size
-  while end > 0 {
+  widest = @groups[@groups.size - 1]
+  var end = digits.size, top = 0
+  while end > widest.width {
     decreases end
 
     var remainder: u64 = 0
-    for edit limb in limbs { (limb, remainder) = remainder.div_wide(limb, @group_values) }
-    start = max(end - @group_digits, 0)
-    @write_group(remainder, edit digits[start..end])
-    end = start
+    for edit limb in limbs[top..] { (limb, remainder) = remainder.div_wide(limb, widest.values) }
+    if top < limbs.size - 1 and limbs[top] == 0 { top += 1 }
+    widest.write(remainder, edit digits[end - widest.width..end])
+    end -= widest.width
   }
+
+  @groups[end - 1].write(limbs[limbs.size - 1], edit digits[..end])
 }
 
 // Returns false if the number is too large for the limbs.
 fn Base.digits_to_limbs(self, digits: [Digit], edit limbs: [u64]) -> Bool {
-  var start = digits.size % @group_digits
+  widest = @groups[@groups.size - 1]
+  var start = (digits.size - 1) % widest.width + 1
   limbs.fill(0)
-  limbs[limbs.size - 1] = @read_group(digits[..start])
+  limbs[limbs.size - 1] = @groups[start - 1].read(digits[..start])
   while start < digits.size {
     decreases digits.size - start
 
-    var carry = @read_group(digits[start..start + @group_digits])
+    var carry = widest.read(digits[start..start + widest.width])
     for i in reverse 0..limbs.size {
-      low = (limbs[i] *% @group_values) +% carry
-      carry = limbs[i].mul_high(@group_values) + u64(low < carry)
+      low = (limbs[i] *% widest.values) +% carry
+      carry = limbs[i].mul_high(widest.values) + u64(low < carry)
       limbs[i] = low
     }
 
     if carry != 0 { return false }
-    start += @group_digits
+    start += widest.width
   }
 
   true
 }
 
-fn Base.write_group(self, number: u64, edit digits: [Digit]) {
-  var left = number
-  for i in reverse 0..digits.size {
-    digits[i] = Digit(left % @radix)
-    left /= @radix
-  }
-}
-
-fn Base.read_group(self, digits: [Digit]) -> u64 {
-  var number: u64 = 0
-  for digit in digits { number = number * @radix + digit }
-  number
-}
-
 // The first limb takes the 1 to 8 bytes that are left over when the others have 8 each.
 fn load_limbs(bytes: [u8], edit limbs: [u64]) {
   head = bytes.size - 8 * (limbs.size - 1)
-  limbs[0] = read_word(bytes[..head])
+  limbs[0] = load_word(bytes, head)
   for i in 1..limbs.size { limbs[i] = bytes.load_be64(head + 8 * (i - 1)) }
 }
 
 // Returns false if the first limb is too large for its bytes.
 fn store_limbs(limbs: [u64], edit bytes: [u8]) -> Bool {
   head = bytes.size - 8 * (limbs.size - 1)
+  if not store_word(limbs[0], edit bytes, head) { return false }
   for i in 1..limbs.size { bytes.store_be64(head + 8 * (i - 1), limbs[i]) }
-  write_word(limbs[0], edit bytes[..head])
+  true
 }
 
-fn read_word(bytes: [u8]) -> u64 {
+type WordSize = Int where 1 <= it <= 8
+
+// Returns the number in the first `size` bytes.
+inline fn load_word(bytes: [u8], size: WordSize) -> u64 {
+  if bytes.size >= 8 { return bytes.load_be64(0) >> (64 - 8 * size) }
   var word: u64 = 0
-  for byte in bytes { word = (word << 8) | byte }
+  for byte in bytes[..size] { word = (word << 8) | byte }
   word
 }
 
-// Returns false if the word is too large for the bytes.
-fn write_word(word: u64, edit bytes: [u8]) -> Bool {
-  var left = word
-  for i in reverse 0..bytes.size {
-    bytes[i] = u8.wrap(left)
-    left >>= 8
+// Puts a number in the first `size` bytes, or returns false if it's too large for them. It may
+// overwrite the bytes after those.
+inline fn store_word(word: u64, edit bytes: [u8], size: WordSize) -> Bool {
+  spare_bits = 64 - 8 * size
+  if word > (u64.max_value() >> spare_bits) { return false }
+  if bytes.size >= 8 {
+    bytes.store_be64(0, word <<% spare_bits)
+  } else {
+    bytes[..size].copy_from(word.be_bytes()[8 - size..])
   }
 
-  left == 0
+  true
 }

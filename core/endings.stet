@@ -7,7 +7,8 @@
 // A bit-packed layout follows RFC 4648 instead, so that base 32 and 64 give the familiar text: the
 // ending is filled out with zeros to a whole block, and only the symbols that it needs are kept.
 
-import ./base { Base, Digit, Shape }
+import ./base { Base, Shape }
+import ./group { Digit }
 import ./layout { Layout, widths_rise }
 
 pub fn write(layout: Layout, base: Base, ending: [u8]) -> List<Digit> {
