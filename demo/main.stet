@@ -1,0 +1,42 @@
+// A command that uses the package. It encodes or decodes standard input as a stream.
+
+import anybase { Codec, Options, Positive }
+import cli
+import io
+
+// Turns bytes into text in any alphabet, and back.
+data Arguments {
+  decode: Bool,         // turn text back into bytes
+  block: Positive = 8,  // the most bytes in a block
+  wrap: Positive?,      // symbols on each line
+  sortable: Bool,       // make the text sort like the bytes
+  symbols: Text,        // the alphabet
+}
+
+Arguments is cli.Cli { decode as "-d --decode", symbols as "SYMBOLS" }
+
+fn encode(codec: Codec) {
+  var encoder = codec.encoder()
+  while io.read_stdin_chunk() is some(chunk) { Stdout.write(encoder.push(chunk)) }
+  Console.print(encoder.finish())
+}
+
+fn decode(codec: Codec) {
+  var decoder = codec.decoder()
+  while io.read_stdin_chunk() is some(chunk) { Stdout.write(decoder.push(chunk)) }
+  Stdout.write(decoder.finish())
+}
+
+fn main() -> u8 {
+  arguments = cli.read<Arguments>("demo") catch e { return cli.report(e) }
+  options = Options {
+    max_block_bytes: arguments.block,
+    line_width: arguments.wrap,
+    sortable: arguments.sortable,
+    ignored: "\r\n",
+  }
+
+  codec = Codec(arguments.symbols, options)
+  if arguments.decode { decode(codec) } else { encode(codec) }
+  0
+}

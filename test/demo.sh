@@ -1,0 +1,34 @@
+#!/bin/sh
+# Runs the built demo on a large stream, and compares it with the system's own codecs.
+set -e
+
+work=$(mktemp -d)
+trap 'rm -r "$work"' EXIT
+demo="$work/demo"
+stet build demo/main.stet -o "$demo" > "$work/build.log"
+
+# 20 MB, with leading zeros and a short ending.
+{ head -c 100 /dev/zero; seq 3000000 | gzip -1; seq 2000000; } | head -c 20000003 > "$work/input"
+
+round_trip() {
+  "$demo" "$@" < "$work/input" > "$work/text"
+  "$demo" --decode "$@" < "$work/text" | cmp - "$work/input"
+}
+
+round_trip 0123456789
+round_trip --block 100 --wrap 70 0123456789
+round_trip --sortable 'z€é😀a'
+
+round_trip --wrap 76 ABCDEFGHIJKLMNOPQRSTUVWXYZabcdefghijklmnopqrstuvwxyz0123456789+/
+base64 < "$work/input" | tr -d = | cmp - "$work/text"
+
+round_trip --wrap 76 ABCDEFGHIJKLMNOPQRSTUVWXYZ234567
+base32 < "$work/input" | tr -d = | cmp - "$work/text"
+
+# A bad character at the very end is found, and located.
+size=$(wc -c < "$work/text")
+printf '!' >> "$work/text"
+status=0
+"$demo" --decode ABCDEFGHIJKLMNOPQRSTUVWXYZ234567 < "$work/text" > /dev/null 2> "$work/error" || status=$?
+test "$status" = 1
+grep -qF "'!' (U+0021) at byte $size isn't in the alphabet" "$work/error"
