@@ -3,6 +3,7 @@
 
 import ./group { Digit, Group }
 import ./layout { Radix }
+import ./limbs { divide, load_limbs, load_word, multiply_add, store_limbs, store_word }
 
 // A block is held as limbs of 64 bits, and converted a group of digits at a time. `groups[i]` is
 // the group of i + 1 digits, and the last is the widest that stays below 2^63.
@@ -99,8 +100,7 @@ fn Base.limbs_to_digits(self, edit limbs: [u64], edit digits: [Digit]) {
   while end > widest.width {
     decreases end
 
-    var remainder: u64 = 0
-    for edit limb in limbs[top..] { (limb, remainder) = remainder.div_wide(limb, widest.values) }
+    remainder = divide(edit limbs[top..], widest.values)
     if top < limbs.size - 1 and limbs[top] == 0 { top += 1 }
     widest.write(remainder, edit digits[end - widest.width..end])
     end -= widest.width
@@ -118,54 +118,9 @@ fn Base.digits_to_limbs(self, digits: [Digit], edit limbs: [u64]) -> Bool {
   while start < digits.size {
     decreases digits.size - start
 
-    var carry = widest.read(digits[start..start + widest.width])
-    for i in reverse 0..limbs.size {
-      low = (limbs[i] *% widest.values) +% carry
-      carry = limbs[i].mul_high(widest.values) + u64(low < carry)
-      limbs[i] = low
-    }
-
-    if carry != 0 { return false }
+    next = widest.read(digits[start..start + widest.width])
+    if multiply_add(edit limbs, widest.values, next) != 0 { return false }
     start += widest.width
-  }
-
-  true
-}
-
-// The first limb takes the 1 to 8 bytes that are left over when the others have 8 each.
-fn load_limbs(bytes: [u8], edit limbs: [u64]) {
-  head = bytes.size - 8 * (limbs.size - 1)
-  limbs[0] = load_word(bytes, head)
-  for i in 1..limbs.size { limbs[i] = bytes.load_be64(head + 8 * (i - 1)) }
-}
-
-// Returns false if the first limb is too large for its bytes.
-fn store_limbs(limbs: [u64], edit bytes: [u8]) -> Bool {
-  head = bytes.size - 8 * (limbs.size - 1)
-  if not store_word(limbs[0], edit bytes, head) { return false }
-  for i in 1..limbs.size { bytes.store_be64(head + 8 * (i - 1), limbs[i]) }
-  true
-}
-
-type WordSize = Int where 1 <= it <= 8
-
-// Returns the number in the first `size` bytes.
-inline fn load_word(bytes: [u8], size: WordSize) -> u64 {
-  if bytes.size >= 8 { return bytes.load_be64(0) >> (64 - 8 * size) }
-  var word: u64 = 0
-  for byte in bytes[..size] { word = (word << 8) | byte }
-  word
-}
-
-// Puts a number in the first `size` bytes, or returns false if it's too large for them. It may
-// overwrite the bytes after those.
-inline fn store_word(word: u64, edit bytes: [u8], size: WordSize) -> Bool {
-  spare_bits = 64 - 8 * size
-  if word > (u64.max_value() >> spare_bits) { return false }
-  if bytes.size >= 8 {
-    bytes.store_be64(0, word <<% spare_bits)
-  } else {
-    bytes[..size].copy_from(word.be_bytes()[8 - size..])
   }
 
   true

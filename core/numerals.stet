@@ -18,7 +18,14 @@ pub proof fn value_is_bounded(radix: Int, digits: [Int]) {
   if digits.size > 0 { value_is_bounded(radix, digits[..digits.size - 1]) }
 }
 
-// So of two rows of one width, the smaller number sorts first.
+pub proof fn value_of_first(radix: Int, digits: [Int]) {
+  require digits.size >= 1
+
+  claim value(radix, digits) == digits[0] * radix.power(digits.size - 1) + value(radix, digits[1..])
+
+  if digits.size > 1 { value_of_first(radix, digits[..digits.size - 1]) }
+}
+
 pub proof fn value_of_join(radix: Int, high: [Int], low: [Int]) {
   claim value(radix, high + low) == value(radix, high) * radix.power(low.size) + value(radix, low)
 
