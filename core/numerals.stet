@@ -26,8 +26,39 @@ pub proof fn value_of_first(radix: Int, digits: [Int]) {
   if digits.size > 1 { value_of_first(radix, digits[..digits.size - 1]) }
 }
 
+pub proof fn leading_zeros_are_ignored(radix: Int, digits: [Int], zeros: Int) {
+  require 0 <= zeros <= digits.size, every i in 0..zeros { digits[i] == 0 }
+
+  claim value(radix, digits[zeros..]) == value(radix, digits)
+
+  if zeros > 0 {
+    leading_zeros_are_ignored(radix, digits, zeros - 1)
+    value_of_first(radix, digits[zeros - 1..])
+  }
+}
+
 pub proof fn value_of_join(radix: Int, high: [Int], low: [Int]) {
   claim value(radix, high + low) == value(radix, high) * radix.power(low.size) + value(radix, low)
 
   if low.size > 0 { value_of_join(radix, high, low[..low.size - 1]) }
+}
+
+pub proof fn prefix_grows(radix: Int, digits: [Int], short: Int, long: Int) {
+  require radix >= 1
+
+  claim if 0 <= short <= long <= digits.size and are_digits(radix, digits) {
+    value(radix, digits[..long])
+        == value(radix, digits[..short]) * radix.power(long - short)
+          + value(radix, digits[short..long])
+      and value(radix, digits[..long]) <= value(radix, digits)
+  }
+
+  if 0 <= short <= long <= digits.size and are_digits(radix, digits) {
+    prove digits[..long] == digits[..short] + digits[short..long]
+    value_of_join(radix, digits[..short], digits[short..long])
+    prove digits == digits[..long] + digits[long..]
+    value_of_join(radix, digits[..long], digits[long..])
+    value_is_bounded(radix, digits[..long])
+    value_is_bounded(radix, digits[long..])
+  }
 }
