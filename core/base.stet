@@ -24,6 +24,8 @@ pub fn Shape.fits(self, bytes: Size, digits: Size) -> Bool {
 }
 
 pub fn Base.new(radix: Radix) -> Base {
+  claim result.radix == radix
+
   var groups: List<Group> = [Group.first(radix)]
   while groups[groups.size - 1].wider() is some(group) { groups.push(group) }
   Base { radix, groups }

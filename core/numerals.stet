@@ -62,3 +62,33 @@ pub proof fn prefix_grows(radix: Int, digits: [Int], short: Int, long: Int) {
     value_is_bounded(radix, digits[long..])
   }
 }
+
+pub proof fn same_value_same_digits(radix: Int, a: [Int], b: [Int]) {
+  require radix >= 1, a.size == b.size, are_digits(radix, a), are_digits(radix, b)
+
+  claim if value(radix, a) == value(radix, b) { a == b }
+
+  if a.size > 0 {
+    same_value_same_digits(radix, a[..a.size - 1], b[..b.size - 1])
+  }
+}
+
+pub proof fn value_keeps_order(radix: Int, a: [Int], b: [Int]) {
+  require radix >= 1, a.size == b.size, are_digits(radix, a), are_digits(radix, b)
+
+  claim (a < b) == (value(radix, a) < value(radix, b))
+
+  if a.size > 0 {
+    value_keeps_order(radix, a[1..], b[1..])
+    value_of_first(radix, a)
+    value_of_first(radix, b)
+    value_is_bounded(radix, a[1..])
+    value_is_bounded(radix, b[1..])
+  }
+}
+
+pub proof fn value_is_big_endian(bytes: [u8]) {
+  claim value(256, bytes) == big_endian(bytes)
+
+  if bytes.size > 0 { value_is_big_endian(bytes[..bytes.size - 1]) }
+}
