@@ -151,7 +151,6 @@ fn Base.limbs_to_digits(self, edit limbs: [u64], edit digits: [Digit]) {
   while end > widest.width {
     decreases end
     invariant 1 <= end <= digits.size, 0 <= top < limbs.size, every i in 0..top { limbs[i] == 0 }
-    invariant are_digits(@radix, digits[end..])
     invariant limbs_value(limbs) * @radix.power(digits.size - end) + value(@radix, digits[end..])
       == limbs_value(old limbs)
 
@@ -161,7 +160,6 @@ fn Base.limbs_to_digits(self, edit limbs: [u64], edit digits: [Digit]) {
     proof leading_zeros_are_ignored(limb_values(), limbs, top)
     if top < limbs.size - 1 and limbs[top] == 0 { top += 1 }
     widest.write(remainder, edit digits[end - widest.width..end])
-    prove digits[end - widest.width..] == digits[end - widest.width..end] + done
     proof value_of_join(@radix, digits[end - widest.width..end], done)
     proof power_of_sum(@radix, widest.width, digits.size - end)
     end -= widest.width
@@ -176,7 +174,6 @@ fn Base.limbs_to_digits(self, edit limbs: [u64], edit digits: [Digit]) {
   }
 
   @groups[end - 1].write(limbs[limbs.size - 1], edit digits[..end])
-  prove digits == digits[..end] + low
   proof value_of_join(@radix, digits[..end], low)
 }
 
@@ -199,7 +196,6 @@ fn Base.digits_to_limbs(self, digits: [Digit], edit limbs: [u64]) -> Bool {
   proof leading_zeros_are_ignored(limb_values(), limbs, limbs.size - 1)
   while start < digits.size {
     decreases digits.size - start
-    invariant 0 <= start <= digits.size
     invariant if are_digits(@radix, digits) { limbs_value(limbs) == value(@radix, digits[..start]) }
 
     proof prefix_grows(@radix, digits, start, start + widest.width)

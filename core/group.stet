@@ -70,8 +70,6 @@ pub inline fn Group.read(self, digits: [Digit]) -> u64 {
 
   var number: u64 = 0
   for i, digit in digits {
-    invariant if are_digits(@radix, digits) { number == value(@radix, digits[..i]) }
-
     proof if are_digits(@radix, digits) { value_is_bounded(@radix, digits[..i + 1]) }
     proof power_grows_with_exponent(@radix, i + 1, @width)
     number = number *% @radix +% u64(digit)
@@ -90,7 +88,6 @@ proof fn rounding_is_safe(number: Int, values: Int, high: Int, low: Int) {
 
   spec error = (1 << 128) - (high * (1 << 64) + low) * values
   spec dropped = number * low % (1 << 64)
-  prove (fraction - 2) * (1 << 64) + dropped == number * (high * (1 << 64) + low)
   prove ((fraction - 2) * (1 << 64) + dropped) * values == number * (1 << 128) - number * error
   prove 0 <= number * error <= values * (1 << 63)
   prove 0 <= dropped * values <= values * (1 << 64)

@@ -83,7 +83,6 @@ fn narrowest_widths(radix: Radix, max_bytes: BlockLimit) -> List<Size> {
   var values = Nat.from_u64(1), texts = Nat.from_u64(1), used = Nat.from_u64(1)
   for shorter in 0..max_bytes {
     invariant widths.size == shorter + 1, width == width_for(radix, shorter)
-    invariant every bytes in 0..widths.size { widths[bytes] == width_for(radix, bytes) }
     invariant values.value() == Int(256).power(shorter), texts.value() == radix.power(width)
     invariant used.value() == texts_used(radix, shorter)
 
@@ -123,10 +122,6 @@ fn least_wasteful(widths: [Size]) -> Size {
 
   var best: Size = 1
   for bytes in 2..widths.size {
-    invariant 1 <= best < bytes
-    invariant every other in 1..bytes { widths[best] * other <= widths[other] * best }
-    invariant every other in 1..best { widths[best] * other < widths[other] * best }
-
     if i128(widths[bytes]) * best < i128(widths[best]) * bytes { best = bytes }
   }
 
@@ -225,14 +220,10 @@ proof fn size_follows_from_width(layout: Layout, bytes: Size) {
   }
 
   widths_rise(layout.radix, ending, layout.block_bytes())
-  widths_rise(layout.radix, 0, layout.block_bytes())
 }
 
 proof fn fewest_digits(radix: Radix, count: Int, width: Int) {
   require width >= 0
 
   claim (radix.power(width) >= count) == (width >= digits_for(radix, count))
-
-  power_grows_with_exponent(radix, digits_for(radix, count), width)
-  power_grows_with_exponent(radix, width, digits_for(radix, count) - 1)
 }

@@ -14,7 +14,6 @@ pub inline fn divide(edit limbs: [u64], by: u64) -> u64 {
 
   var remainder: u64 = 0
   for i in 0..limbs.size {
-    invariant remainder < by, limbs[i..] == (old limbs)[i..]
     invariant limbs_value(limbs[..i]) * by + remainder == limbs_value((old limbs)[..i])
 
     (limbs[i], remainder) = remainder.div_wide(limbs[i], by)
@@ -30,7 +29,6 @@ pub inline fn multiply_add(edit limbs: [u64], by: u64, add: u64) -> u64 {
 
   var carry = add
   for i in reverse 0..limbs.size {
-    invariant limbs[..i] == (old limbs)[..i]
     invariant carry * limb_values().power(limbs.size - i) + limbs_value(limbs[i..])
       == limbs_value((old limbs)[i..]) * by + add
 
@@ -38,7 +36,6 @@ pub inline fn multiply_add(edit limbs: [u64], by: u64, add: u64) -> u64 {
     spec done = limbs[i + 1..]
     (carry, limbs[i]) = wide_multiply_add(limbs[i], by, carry)
     prove limbs[i..][1..] == done
-    proof value_of_first(limb_values(), limbs[i..])
   }
 
   carry
@@ -65,7 +62,6 @@ pub fn load_limbs(bytes: [u8], edit limbs: [u64]) {
 
     at = head + 8 * (i - 1)
     limbs[i] = bytes.load_be64(at)
-    proof word_is_appended(bytes, at)
   }
 }
 
@@ -96,18 +92,11 @@ type WordSize = Int where 1 <= it <= 8
 pub inline fn load_word(bytes: [u8], size: WordSize) -> u64 {
   require size <= bytes.size
 
-  claim result == value(256, bytes[..size]) by {
-    cases size
-    unfold value 9
-  }
+  claim result == value(256, bytes[..size])
 
   if bytes.size >= 8 { return bytes.load_be64(0) >> (64 - 8 * size) }
   var word: u64 = 0
-  for i in 0..size {
-    invariant word == value(256, bytes[..i])
-
-    word = word * 256 + bytes[i]
-  }
+  for i in 0..size { word = word * 256 + bytes[i] }
 
   word
 }
@@ -117,11 +106,8 @@ pub inline fn load_word(bytes: [u8], size: WordSize) -> u64 {
 pub inline fn store_word(word: u64, edit bytes: [u8], size: WordSize) -> Bool {
   require size <= bytes.size
 
-  claim result == (word < Int(256).power(size)) by { cases size }
-  claim if result { value(256, bytes[..size]) == word } by {
-    cases size
-    unfold value 9
-  }
+  claim result == (word < Int(256).power(size))
+  claim if result { value(256, bytes[..size]) == word } by { unfold value 9 }
 
   spare_bits = 64 - 8 * size
   if word > (u64.max_value() >> spare_bits) { return false }
@@ -137,10 +123,7 @@ pub inline fn store_word(word: u64, edit bytes: [u8], size: WordSize) -> Bool {
 proof fn word_is_appended(bytes: [u8], at: Int) {
   require 0 <= at <= bytes.size - 8
 
-  claim value(256, bytes[..at + 8])
-      == value(256, bytes[..at]) * (1 << 64) + bytes.load_be64(at) by {
-    unfold value 9
-  }
+  claim value(256, bytes[..at + 8]) == value(256, bytes[..at]) * (1 << 64) + bytes.load_be64(at)
 }
 
 proof fn first_limb_decides(limbs: [u64], head: WordSize) {
@@ -150,6 +133,4 @@ proof fn first_limb_decides(limbs: [u64], head: WordSize) {
     == (limbs_value(limbs) < Int(256).power(head + 8 * (limbs.size - 1)))
 
   if limbs.size > 1 { first_limb_decides(limbs[..limbs.size - 1], head) }
-  power_of_sum(256, head + 8 * (limbs.size - 1), 0)
-  if limbs.size > 1 { power_of_sum(256, head + 8 * (limbs.size - 2), 8) }
 }

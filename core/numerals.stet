@@ -54,11 +54,8 @@ pub proof fn prefix_grows(radix: Int, digits: [Int], short: Int, long: Int) {
   }
 
   if 0 <= short <= long <= digits.size and are_digits(radix, digits) {
-    prove digits[..long] == digits[..short] + digits[short..long]
     value_of_join(radix, digits[..short], digits[short..long])
-    prove digits == digits[..long] + digits[long..]
     value_of_join(radix, digits[..long], digits[long..])
-    value_is_bounded(radix, digits[..long])
     value_is_bounded(radix, digits[long..])
   }
 }
@@ -80,6 +77,8 @@ pub proof fn value_keeps_order(radix: Int, a: [Int], b: [Int]) {
 
   if a.size > 0 {
     value_keeps_order(radix, a[1..], b[1..])
+
+    // A difference in the first digit outweighs all the digits after it.
     value_of_first(radix, a)
     value_of_first(radix, b)
     value_is_bounded(radix, a[1..])

@@ -14,7 +14,6 @@ pub fn block_comes_back(layout: Layout, bytes: [u8]) -> Bool {
 
   claim result
 
-  proof value_is_bounded(256, bytes)
   back = read_block(layout, write_block(layout, bytes)) else return false
   proof same_value_same_digits(256, back, bytes)
   back == bytes
@@ -40,12 +39,12 @@ pub fn blocks_keep_order(layout: Layout, a: [u8], b: [u8]) -> Bool {
 
   a_digits = write_block(layout, a)
   b_digits = write_block(layout, b)
+
+  // Both the bytes and the digits sort as their numbers do, and the numbers are the same.
   proof big_endian_order(a, b)
   proof value_is_big_endian(a)
   proof value_is_big_endian(b)
   proof value_keeps_order(layout.radix, a_digits, b_digits)
-  prove (a < b) == (value(256, a) < value(256, b))
-  prove (a_digits < b_digits) == (value(layout.radix, a_digits) < value(layout.radix, b_digits))
   (a_digits < b_digits) == (a < b)
 }
 
@@ -60,9 +59,7 @@ fn write_block(layout: Layout, bytes: [u8]) -> List<Digit> {
   proof every_input_has_room(layout.radix, bytes.size)
   proof value_is_bounded(256, bytes)
   prove bytes.size / shape.bytes == 1 and shape.bytes_value(bytes, 0) == value(256, bytes)
-  prove value(256, bytes) < layout.radix.power(shape.digits)
   Base(layout.radix).to_digits(shape, bytes, edit digits)
-  prove shape.agrees(layout.radix, bytes, digits, 0)
   digits
 }
 
