@@ -1,0 +1,43 @@
+import anybase { Codec, Options }
+import tasks
+import ./model { Model }
+import ./samples
+
+test "an alphabet of every character works, with three lengths sharing a width" {
+  set_time_limit(120s)
+  symbols =
+    samples.symbols(0x11_0000 - 0x800 - 33) + Text.from_chars(List.filled_by(33, i => Char(u8(i))))
+  codec = Codec(symbols)
+  model = Model(symbols, 8)
+  expect model.widths == [0, 1, 1, 2, 2, 2]
+  for size in 0..=11 {
+    for bytes in [List.filled(size, u8(0)), List.filled(size, u8(1)), List.filled(size, u8(255))] {
+      text = codec.encode(bytes)
+      expect text == model.encode(bytes)
+      expect codec.decode(text) == bytes
+    }
+  }
+}
+
+test "a block can be wider than a piece" {
+  codec = Codec(samples.decimal, Options { max_block_bytes: 10_000 })
+  expect codec.block_symbols() > 4096
+  bytes = samples.noise(codec.block_bytes() + 100)
+  expect codec.decode(codec.encode(bytes)) == bytes
+}
+
+test "streams that share a codec don't disturb each other" {
+  codec = Codec(samples.decimal, Options { line_width: 9 })
+  inputs = List.filled_by(4, i => samples.noise(50 + i, u64(i)))
+  texts = tasks.map(inputs, bytes => {
+    var encoder = codec.encoder(), text = ""
+    for chunk in bytes.chunks(3) {
+      text.add(encoder.push(chunk))
+      _ = tasks.sleep(1ms)
+    }
+
+    text + encoder.finish()
+  })
+
+  expect texts == inputs.map(bytes => codec.encode(bytes))
+}
