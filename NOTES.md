@@ -10,7 +10,7 @@
 2. No block size within my limit would spend fewer symbols on each byte than the chosen one.
 3. Text that no input could produce is refused, and I'm told where it goes wrong.
 4. With a sorted alphabet, inputs of equal length keep their order.
-5. How I cut a stream into chunks changes neither the output nor the error.
+5. How I cut a stream into chunks changes neither the result nor, if it's invalid, the error.
 6. A predicted length is the real one, and a predicted maximum is never exceeded.
 7. The text holds nothing but my symbols and my line breaks.
 
@@ -19,3 +19,5 @@
 - A symbol is one Unicode character, compared by its code. Case and accents are never folded.
 - Of several problems in a text, the first that can be seen while reading from the start is reported. A bad character inside a block is reported in place of that block.
 - A line break goes only between lines, so the text never ends with one. Decoding doesn't check where the breaks fall.
+- A `push` that fails returns none of that chunk's bytes, and the decoder then fails in the same way on every later call.
+- A predicted length that doesn't fit in an Int fails with `TooLong`.
