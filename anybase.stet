@@ -45,6 +45,8 @@ data Lines { width: Positive, separator: Text }
 
 // Each character of `symbols` is one symbol, and the first stands for zero.
 pub fn Codec.new(symbols: Str, options: Options = Options {}) -> Codec fails AlphabetError {
+  claim terminates
+
   lines = options.line_width.map(width => Frozen.of(Lines { width, separator: options.line_break }))
   separators = options.ignored + (lines?.separator else "")
   var chars = symbols.char_list()

@@ -27,7 +27,12 @@ pub fn Base.new(radix: Radix) -> Base {
   claim result.radix == radix
 
   var groups: List<Group> = [Group.first(radix)]
-  while groups[groups.size - 1].wider() is some(group) { groups.push(group) }
+  while groups[groups.size - 1].wider() is some(group) {
+    decreases u64.max_value() - groups[groups.size - 1].values
+
+    groups.push(group)
+  }
+
   Base { radix, groups }
 }
 

@@ -90,6 +90,7 @@ fn narrowest_widths(radix: Radix, max_bytes: BlockLimit) -> List<Size> {
     used = used.add(values)
     prove values.value() == Int(256).power(shorter + 1)
     while used.compare(texts) > 0 {
+      decreases width_for(radix, shorter + 1) - width
       invariant texts.value() == radix.power(width), width >= width_for(radix, shorter)
       invariant if width == width_for(radix, shorter) {
         used.value() == texts_used(radix, shorter) + values.value()
