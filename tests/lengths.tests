@@ -38,6 +38,12 @@ test "the widest symbols reach the most bytes of UTF-8" {
   expect codec.max_encoded_size(3) == codec.encode([255, 255, 255]).size
 }
 
+test "the widest symbol counts wherever it is in the alphabet" {
+  codec = Codec(each("😀a", "€a", "éa", "😀é€a", "a😀é€", "aé😀€", "aé€😀"))
+  sizes = List.filled_by(256, byte => codec.encode([u8(byte)]).size)
+  expect sizes.max() == codec.max_encoded_size(1)
+}
+
 test "in a large alphabet, the decoded size is at most two too large" {
   codec =
     Codec(samples.symbols(each(257, 2048, 0x1_0000, 140_000)), Options { max_block_bytes: 40 })

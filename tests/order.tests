@@ -11,6 +11,24 @@ test "the symbols are sorted only when that's asked for" {
   expect Codec(samples.decimal).keeps_order()
 }
 
+test "keeps_order is true of just the alphabets that do keep it" {
+  for symbols in ["abc", "acb", "bac", "bca", "cab", "cba", "abdc", "aé😀€", "aé€😀"] {
+    codec = Codec(symbols)
+    texts = List.filled_by(256, byte => codec.encode([u8(byte)]))
+    expect codec.keeps_order() == texts.is_sorted()
+    expect codec.keeps_order() == (symbols == "abc" or symbols == "aé€😀")
+  }
+}
+
+test "one pair out of order is noticed anywhere in an alphabet" {
+  sorted = samples.symbols(100).char_list()
+  for at in 1..sorted.size {
+    var swapped = copy sorted
+    swapped.swap(at - 1, at)
+    expect not Codec(Text.from_chars(swapped)).keeps_order()
+  }
+}
+
 test "counting up in bytes counts up in text" {
   symbols = each(samples.base64, samples.z85, "😀z€é\u{ffff}", samples.symbols(0x1_0100))
   codec = Codec(symbols, Options { sortable: true, max_block_bytes: each(2, 8) })
