@@ -1,17 +1,6 @@
 import anybase { Codec, DecodeError, Options }
-import ./samples
-
-type Outcome = bytes(List<u8>) | error(DecodeError)
-
-fn decode_chunks(codec: Codec, chunks: [List<u8>]) -> Outcome {
-  {
-    var decoder = codec.decoder(), bytes = List<u8>()
-    for chunk in chunks { bytes.append(decoder.push(chunk)) }
-    Outcome.bytes(bytes + decoder.finish())
-  } catch error {
-    :error(error)
-  }
-}
+import ./model { Model }
+import ./samples { decode_chunks }
 
 fn pairs_of_bytes() -> Codec { Codec(samples.decimal, Options { max_block_bytes: 2 }) }
 
@@ -119,6 +108,7 @@ test "damaged text is refused or is an encoding, however it's cut" (
   codec = Codec("aé€😀z", Options { max_block_bytes: limit })
   text = picks.flat_map(pick => fragments[if pick < 244 { pick % 5 } else { pick % 11 }])
   outcome = decode_chunks(codec, [text])
+  expect outcome == Model("aé€😀z", limit).decode(text, "")
   expect decode_chunks(codec, samples.cut(text, cuts)) == outcome
   expect decode_chunks(codec, text.map(byte => [byte])) == outcome
   if outcome is :bytes(bytes) { expect codec.encode(bytes).bytes == text }

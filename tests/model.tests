@@ -1,8 +1,11 @@
-// The format, written slowly from README.md's words. It calls none of the package's code.
+// The format, written slowly from README.md and NOTES.md. It calls none of the package's code.
 
+import anybase { DecodeError, Problem }
 import big { Nat }
 
-pub data Model { symbols: List<Char>, widths: List<Int>, block: Int }
+pub data Model { symbols: List<Char>, digits: Map<Char, Int>, widths: List<Int>, block: Int }
+
+pub type Outcome = bytes(List<u8>) | error(DecodeError)
 
 fn power(base: Int, exponent: Int) -> Nat { Nat.from_u64(u64(base)).pow(exponent) }
 
@@ -29,7 +32,9 @@ pub fn Model.new(symbols: Str, limit: Int) -> Model {
   block = lengths.first_where(a => lengths.all(b => widths[a] * b <= widths[b] * a))
     else panic("some length is the best")
 
-  Model { symbols: symbols.char_list(), widths: copy widths[..block + 1], block }
+  var digits = Map<Char, Int>()
+  for digit, symbol in symbols.char_list() { digits[symbol] = digit }
+  Model { symbols: symbols.char_list(), digits, widths: copy widths[..block + 1], block }
 }
 
 pub fn Model.encode(self, bytes: [u8]) -> Text {
@@ -38,14 +43,67 @@ pub fn Model.encode(self, bytes: [u8]) -> Text {
   text
 }
 
-fn Model.number(self, block: [u8]) -> Nat {
-  width = @widths[block.size]
-  value = Nat.from_bytes(block)
-  if power(@symbols.size, @widths[@block]) == power(256, @block) {
-    return value.shl(width * (@symbols.size.bit_width() - 1) - 8 * block.size)
+// Reads a character at a time, and stops as soon as it can see a problem.
+pub fn Model.decode(self, text: [u8], separators: Str) -> Outcome {
+  var bytes = List<u8>(), block = List<Int>(), block_at = 0, at = 0
+  while at < text.size {
+    (char, size) = text.decode_char(at) else return refusal(at, :not_utf8)
+    if not separators.char_list().has(char) {
+      digit = @digits.get(char) else return refusal(at, :unknown_symbol(char))
+
+      // A full width that's still here is an ending, and nothing may follow one.
+      if block.size == @widths[@block] { return refusal(block_at, :impossible_block) }
+      if block.is_empty() { block_at = at }
+      block.push(digit)
+      if block.size == @widths[@block] {
+        source = @source_of(block) else return refusal(block_at, :impossible_block)
+        if source.size == @block {
+          bytes.extend(source)
+          block.clear()
+        }
+      }
+    }
+
+    at += size
   }
 
-  value.add(inputs(block.size + 1, @widths.find_last(width) else panic("it has this width")))
+  if block.is_empty() { return :bytes(bytes) }
+  if not @widths.has(block.size) { return refusal(block_at, :impossible_length) }
+  ending = @source_of(block) else return refusal(block_at, :impossible_block)
+  :bytes(bytes + ending)
+}
+
+fn refusal(offset: Int, problem: Problem) -> Outcome { :error(DecodeError { offset, problem }) }
+
+// The block or the ending that's written as these digits. It makes a guess for each length, and
+// writes that to see whether it's right.
+fn Model.source_of(self, digits: [Int]) -> List<u8>? {
+  var number = Nat.zero()
+  for digit in digits {
+    number = number.mul(power(@symbols.size, 1)).add(power(digit, 1))
+  }
+
+  for length in 1..=@block {
+    if @widths[length] != digits.size { continue }
+    value = number.checked_sub(@range_start(length)) else continue
+    guess = value.shr(@spare_bits(length)).padded_bytes(length) else continue
+    if @number(guess) == number { return guess }
+  }
+
+  none
+}
+
+fn Model.number(self, block: [u8]) -> Nat {
+  Nat.from_bytes(block).shl(@spare_bits(block.size)).add(@range_start(block.size))
+}
+
+fn Model.spare_bits(self, length: Int) -> Int {
+  if power(@symbols.size, @widths[@block]) != power(256, @block) { return 0 }
+  @widths[length] * (@symbols.size.bit_width() - 1) - 8 * length
+}
+
+fn Model.range_start(self, length: Int) -> Nat {
+  inputs(length + 1, @widths.find_last(@widths[length]) else panic("it has this width"))
 }
 
 fn Model.spell(self, number: Nat, width: Int) -> Text {

@@ -1,6 +1,8 @@
 // Alphabets and inputs that the other tests share.
 
+import anybase { Codec }
 import random
+import ./model { Outcome }
 
 pub const decimal = "0123456789"
 pub const base32 = "ABCDEFGHIJKLMNOPQRSTUVWXYZ234567"
@@ -10,14 +12,11 @@ pub const z85 =
   `0123456789abcdefghijklmnopqrstuvwxyzABCDEFGHIJKLMNOPQRSTUVWXYZ.-:+=^!/*?&<>()[]{}@%$#`
 
 // A sorted alphabet, which has no spaces and is ASCII up to 94 symbols.
-pub fn symbols(count: Size) -> Text {
-  var text = ""
-  for i in 0..count {
-    code = u32('!') + u32(i)
-    text.push_char(Char.of(if code < 0xd800 { code } else { code + 0x800 }) else panic("too many"))
-  }
+pub fn symbols(count: Size) -> Text { Text.from_chars(List.filled_by(count, i => symbol(i))) }
 
-  text
+pub fn symbol(position: Size) -> Char {
+  code = u32('!') + u32(position)
+  Char.of(if code < 0xd800 { code } else { code + 0x800 }) else panic("too many")
 }
 
 pub fn noise(size: Size, seed: u64 = 1) -> List<u8> {
@@ -36,4 +35,14 @@ pub fn cut(input: [u8], sizes: [u8]) -> List<List<u8>> {
 
   chunks.push(copy input[at..])
   chunks
+}
+
+pub fn decode_chunks(codec: Codec, chunks: [List<u8>]) -> Outcome {
+  {
+    var decoder = codec.decoder(), bytes = List<u8>()
+    for chunk in chunks { bytes.append(decoder.push(chunk)) }
+    Outcome.bytes(bytes + decoder.finish())
+  } catch error {
+    :error(error)
+  }
 }

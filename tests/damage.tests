@@ -1,0 +1,147 @@
+// Compares the package with the model on generated alphabets, options, inputs and damage.
+
+import anybase { Codec, Options, Positive }
+import random { Rng }
+import ./model { Model, Outcome }
+import ./samples { decode_chunks }
+
+// Characters that no generated alphabet has.
+const ignored = " \u{10fff0}"
+const line_break = "\r\n\u{10fff1}"
+const strangers = "\t\u{0}\u{10ffff}"
+
+// Cut off, stray, overlong, a surrogate, and too high.
+const broken: List<List<u8>> = [
+  [0xc3],
+  [0xe2, 0x82],
+  [0xf0, 0x9f, 0x98],
+  [0x80],
+  [0xff],
+  [0xc0, 0xb0],
+  [0xe0, 0x80],
+  [0xed, 0xa0, 0x80],
+  [0xf4, 0x90, 0x80, 0x80],
+]
+
+data Setup { codec: Codec, model: Model, line_width: Positive?, separators: Text }
+
+// The alphabet is shuffled. It starts in ASCII, or just before its characters get wider.
+fn Setup.new(count: Size, limit: Size, edit rng: Rng) -> Setup {
+  skipped = pick([0, 0, 90, 2010, 63_450], edit rng)
+  var symbols = List.filled_by(count, i => samples.symbol(skipped + i))
+  rng.shuffle(edit symbols)
+  line_width: Positive? = if rng.below(2) == 0 { none } else { 1 + rng.below(12) }
+  options = Options {
+    max_block_bytes: limit,
+    line_width,
+    line_break,
+    ignored: pick(["", ignored], edit rng),
+  }
+
+  Setup {
+    codec: Codec(Text.from_chars(symbols), options),
+    model: Model(Text.from_chars(symbols), limit),
+    line_width,
+    separators: options.ignored + if line_width is none { "" } else { line_break },
+  }
+}
+
+fn pick<T: Copy>(choices: [T], edit rng: Rng) -> T { choices[rng.below(choices.size)] }
+
+// Zeros, ones and 255s are at the edges of the endings' ranges.
+fn input(size: Size, edit rng: Rng) -> List<u8> {
+  if rng.below(2) == 0 { return List.filled_by(size, _ => u8(rng.below(256))) }
+  List.filled_by(size, _ => pick([u8(0), 1, 255], edit rng))
+}
+
+fn cut(text: [u8], edit rng: Rng) -> List<List<u8>> {
+  samples.cut(text, List.filled_by(rng.below(20), _ => u8(rng.below(256))))
+}
+
+fn Setup.symbol(self, edit rng: Rng) -> Char {
+  symbols = @model.symbols
+  symbols[pick([0, 1, symbols.size - 1, rng.below(symbols.size)], edit rng)]
+}
+
+fn Setup.damaged(self, text: Str, edit rng: Rng) -> List<u8> {
+  var parts = text.char_list().map(char => "{char}".into_bytes())
+  for _ in 0..1 + rng.below(3) {
+    at = rng.below(parts.size + 1)
+    symbol = "{@symbol(edit rng)}".into_bytes()
+    match rng.below(8) {
+      0 => parts.truncate(at)
+      1 => if at < parts.size { _ = parts.remove(at) }
+      2 | 3 => if at < parts.size { parts[at] = symbol }
+      4 => parts.insert(at, symbol)
+      5 => parts.insert(at, "{pick((ignored + line_break).char_list(), edit rng)}".into_bytes())
+      6 => parts.insert(at, "{pick(strangers.char_list(), edit rng)}".into_bytes())
+      else => parts.insert(at, pick(broken, edit rng))
+    }
+  }
+
+  parts.flat_map(part => part)
+}
+
+// Checks one input, and then a damaged copy of its text, whose outcome it returns.
+fn Setup.check(self, size: Size, edit rng: Rng) -> Outcome {
+  bytes = input(size, edit rng)
+  var encoder = @codec.encoder(), text = ""
+  for chunk in cut(bytes, edit rng) { text.add(encoder.push(chunk)) }
+  text.add(encoder.finish())
+
+  unbroken = @model.encode(bytes).char_list()
+  lines = unbroken.chunks(@line_width else unbroken.size + 1)
+  expect text == lines.map(line => Text.from_chars(line)).join(line_break)
+  expect @codec.encoded_length(size) == text.char_count()
+  expect @codec.max_encoded_size(size) >= text.size
+  expect decode_chunks(@codec, cut(text, edit rng)) == :bytes(bytes)
+
+  // Doubling the text puts blocks after its ending.
+  damaged = @damaged(if rng.below(8) == 0 { text + text } else { text }, edit rng)
+  outcome = @model.decode(damaged, @separators)
+  expect decode_chunks(@codec, [damaged]) == outcome
+  expect decode_chunks(@codec, cut(damaged, edit rng)) == outcome
+  expect decode_chunks(@codec, damaged.map(byte => [byte])) == outcome
+  outcome
+}
+
+fn Setup.check_short_inputs(self, count: Size, edit rng: Rng) -> List<Outcome> {
+  List.filled_by(count, _ => @check(rng.below(3 * @codec.block_bytes() + 2), edit rng))
+}
+
+type Count = Int where 2 <= it <= 5000
+type Limit = Int where 1 <= it <= 24
+
+test "any text and its damage match the model" (count: Count, limit: Limit, seed: u64) {
+  var rng = random.new(seed)
+  _ = Setup(count, limit, edit rng).check_short_inputs(5, edit rng)
+}
+
+test "so do those of bit-packed alphabets and their neighbors" (limit: Limit, seed: u64) {
+  var rng = random.new(seed)
+  count = max(2, (2 << rng.below(12)) + pick([0, 0, 0, -1, 1], edit rng))
+  _ = Setup(count, limit, edit rng).check_short_inputs(5, edit rng)
+}
+
+test "so do those of alphabets so large that most lengths share a width" {
+  set_time_limit(120s)
+  count = each(0xffff, 0x1_0000, 0x1_00ff, 0x1_0100, 300_000)
+  var rng = random.new(u64(count))
+  _ = Setup(count, each(2, 9), edit rng).check_short_inputs(200, edit rng)
+}
+
+test "so do texts of several pieces" {
+  set_time_limit(120s)
+  count = each(10, 64, 2048)
+  var rng = random.new(u64(count))
+  for _ in 0..4 { _ = Setup(count, 8, edit rng).check(4000, edit rng) }
+}
+
+test "the damage leads to every problem, and sometimes to other bytes" {
+  var rng = random.new(1)
+  outcomes = Setup(each(10, 64), 8, edit rng).check_short_inputs(200, edit rng)
+  problems = outcomes.filter_map(outcome => if outcome is :error(e) { e.problem } else { none })
+  expect problems.size < outcomes.size
+  expect problems.has(:not_utf8) and problems.any(problem => problem is :unknown_symbol(_))
+  expect problems.has(:impossible_block) and problems.has(:impossible_length)
+}
