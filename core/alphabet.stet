@@ -1,7 +1,10 @@
 // Turns digits into symbols, and symbols into digits.
 
+part alphabet_lemmas
+
 import ./group { Digit }
 import ./layout { Radix }
+import ./numerals { are_digits }
 
 pub type AlphabetError = too_few_symbols | repeated_symbol(Char) | separator_is_symbol(Char)
 
@@ -30,37 +33,96 @@ const unknown: Meaning = 1 << 31
 // A symbol's position is its digit.
 pub type Alphabet {
   pub readonly symbols: List<Char>,
+  pub readonly separators: ProofOnly<List<Char>>,
   meanings: Map<Char, Meaning>,
 
   // These repeat the ASCII part of the two above, for speed.
   ascii_symbols: [Ascii; 128]?,  // none unless all of them are ASCII
   byte_meanings: [Meaning; 256],
-} where symbols.size >= 2
+} where 2 <= symbols.size <= 0x11_0000
+  claim is_usable(@symbols, @separators)
+  claim are_meanings(@symbols, @separators, @meanings, @byte_meanings)
+  claim if @ascii_symbols is some(ascii) { is_ascii_copy(@symbols, ascii) }
 
 pub fn Alphabet.new(take symbols: List<Char>, separators: [Char]) -> Alphabet fails AlphabetError {
+  claim succeeds == is_usable(symbols, separators)
+  claim if succeeds {
+    result.symbols == symbols and result.separators == separators
+  }
+
+  claim never panics
+
   if symbols.size < 2 { fail :too_few_symbols }
   var meanings = Map<Char, Meaning>()
   for digit, symbol in symbols {
+    invariant are_distinct(symbols[..digit]), meanings.size == digit
+    invariant every i in 0..digit { meanings.get(symbols[i]) == i }
+    invariant every char: Char { meanings.has(char) == symbols[..digit].has(char) }
+
+    proof few_are_distinct(symbols[..digit], 0x11_0000)
     if meanings.has(symbol) { fail :repeated_symbol(symbol) }
     meanings[symbol] = Digit(digit)
   }
 
-  for char in separators {
+  proof few_are_distinct(symbols, 0x11_0000)
+  for done, char in separators {
+    invariant every i in 0..done { not symbols.has(separators[i]) }
+    invariant every i in 0..symbols.size { meanings.get(symbols[i]) == i }
+    invariant every other: Char {
+      symbols.has(other)
+        or meanings.get(other) == if separators[..done].has(other) { some(separator) } else { none }
+    }
+
     if meanings.get_or_insert(char, separator) != separator { fail :separator_is_symbol(char) }
+  }
+
+  prove every char: Char {
+    (meanings.get(char) else unknown) == meaning_of(symbols, separators, Int(char))
+  }
+
+  Alphabet {
+    ascii_symbols: as_ascii(symbols),
+    byte_meanings: by_byte(meanings),
+    symbols,
+    separators: proof_only(separators),
+    meanings,
+  }
+}
+
+fn by_byte(meanings: Map<Char, Meaning>) -> [Meaning; 256] {
+  claim every byte: u8 {
+    result[byte] == if byte < 128 { meanings.get(Char(byte)) else unknown } else { unknown }
   }
 
   var byte_meanings = [unknown; 256]
   for char, meaning in meanings {
+    invariant every byte: u8 {
+      byte_meanings[byte]
+        == if byte < 128 and not _rest.has(Char(byte)) {
+          meanings.get(Char(byte)) else unknown
+        } else {
+          unknown
+        }
+    }
+
     if Int(char) < 128 { byte_meanings[Int(char)] = meaning }
   }
 
-  Alphabet { ascii_symbols: as_ascii(symbols), symbols, meanings, byte_meanings }
+  byte_meanings
 }
 
 fn as_ascii(symbols: [Char]) -> [Ascii; 128]? {
+  proved require are_distinct(symbols)
+
+  claim if result is some(ascii) { is_ascii_copy(symbols, ascii) }
+  claim never panics
+
   var ascii = [Ascii(0); 128]
   for digit, symbol in symbols {
+    invariant digit <= 128, every i in 0..digit { Int(ascii[i]) == Int(symbols[i]) }
+
     byte = try Ascii.of(Int(symbol))
+    proof few_are_distinct(symbols[..digit + 1], 128)
     ascii[digit] = byte
   }
 
@@ -71,20 +133,44 @@ pub fn Alphabet.radix(self) -> Radix { @symbols.size }
 
 // The most bytes of UTF-8 that one symbol takes.
 pub fn Alphabet.widest_symbol(self) -> Size {
-  (@symbols.max() else panic("an alphabet has symbols")).utf8_size()
+  claim every symbol in @symbols { utf8_of(Int(symbol)).size <= result }
+  claim any symbol in @symbols { utf8_of(Int(symbol)).size == result }
+
+  (@symbols.max() else never).utf8_size()
 }
 
 pub fn Alphabet.spell(self, digits: [Digit], edit text: Text) {
+  claim if are_digits(@symbols.size, digits) { text == old text + @spelled(digits) }
+
   ascii = @ascii_symbols else {
-    for digit in digits { text.push_char(@symbols[digit]) }
+    for done, digit in digits {
+      invariant text == old text + @spelled(digits[..done])
+
+      text.push_char(@symbols[digit])
+    }
+
     return
   }
 
-  var spelled = [Ascii(0); 256]
-  for run in digits.chunks(spelled.size) {
+  var spelled = [Ascii(0); 256], rest = digits
+  while not rest.is_empty() {
+    decreases rest.size
+    invariant if are_digits(@symbols.size, digits) {
+      are_digits(@symbols.size, rest) and text + @spelled(rest) == old text + @spelled(digits)
+    }
+
+    run = rest.first_items(spelled.size)
     edit part = spelled[..run.size]
-    for i, digit in run { part[i] = ascii[digit] }
+    for i, digit in run {
+      invariant every k in 0..i { part[k] == ascii[run[k]] }
+
+      part[i] = ascii[digit]
+    }
+
+    proof if are_digits(@symbols.size, digits) { ascii_is_spelled(self, run, part.as_str()) }
+    proof spelled_join(self, run, rest[run.size..])
     text.add(part.as_str())
+    rest = rest[run.size..]
   }
 }
 
@@ -145,6 +231,8 @@ inline fn Alphabet.scan_ascii_symbols(self, text: [u8], edit digits: [Digit]) ->
 }
 
 fn Alphabet.meaning(self, char: Char) -> Meaning {
+  claim result == meaning_of(@symbols, @separators, Int(char))
+
   if Int(char) < 128 { @byte_meanings[Int(char)] } else { @meanings.get(char) else unknown }
 }
 
@@ -161,4 +249,53 @@ pub fn Alphabet.find_last_symbols(self, text: [u8], count: Size) -> Size? {
   }
 
   none
+}
+
+// The rest of this file is only for the claims.
+
+pub spec fn is_usable(symbols: [Char], separators: [Char]) -> Bool {
+  symbols.size >= 2 and are_distinct(symbols) and every char in separators { not symbols.has(char) }
+}
+
+spec fn are_distinct(symbols: [Char]) -> Bool {
+  every j in 0..symbols.size {
+    every i in 0..j { symbols[i] != symbols[j] }
+  }
+}
+
+spec fn meaning_of(symbols: [Char], separators: [Char], code: Int) -> Int {
+  opaque
+
+  if symbols.find_where(symbol => Int(symbol) == code) is some(digit) { return digit }
+  if separators.any(char => Int(char) == code) { separator } else { unknown }
+}
+
+spec fn are_meanings(
+  symbols: [Char],
+  separators: [Char],
+  meanings: Map<Char, Meaning>,
+  byte_meanings: [Meaning; 256],
+) -> Bool {
+  opaque
+
+  (every char: Char {
+    (meanings.get(char) else unknown) == meaning_of(symbols, separators, Int(char))
+  })
+    and every byte: u8 {
+      byte_meanings[byte]
+        == if byte < 128 { meaning_of(symbols, separators, byte) } else { unknown }
+    }
+}
+
+spec fn is_ascii_copy(symbols: [Char], ascii: [Ascii; 128]) -> Bool {
+  symbols.size <= 128 and every digit, symbol in symbols { Int(ascii[digit]) == Int(symbol) }
+}
+
+// The UTF-8 of a digit's symbol.
+pub spec fn Alphabet.symbol_for(self, digit: Int) -> [u8] {
+  if 0 <= digit < @symbols.size { utf8_of(Int(@symbols[digit])) } else { [] }
+}
+
+pub spec fn Alphabet.spelled(self, digits: [Int]) -> [u8] {
+  digits.flat_map(digit => @symbol_for(digit))
 }
