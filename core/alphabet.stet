@@ -178,21 +178,33 @@ pub fn Alphabet.spell(self, digits: [Digit], edit text: Text) {
 // separator. Returns the number of bytes before that.
 pub fn Alphabet.scan(self, text: [u8], edit digits: List<Digit>) -> Size {
   claim result <= text.size
+  claim result == @readable_size(text), digits == old digits + @digits_in(text[..result])
+  claim never panics
+  claim terminates
 
   var at: Size = 0, count = digits.size
   digits.grow_by(text.size, 0)
   while at < text.size {
     decreases text.size - at
+    invariant at <= text.size, 0 <= count <= digits.size - text.size + at
+    invariant @is_readable(text[..at]), digits[..count] == old digits + @digits_in(text[..at])
 
     if text[at] < 128 {
       run = @scan_ascii_symbols(text[at..], edit digits[count..])
+      proof ascii_run_is_read(self, text[at..at + run], digits[count..count + run])
+      proof prefix_is_extended(self, text, at, at + run)
       at += run
       count += run
     }
 
+    prove @is_readable(text[..at]), digits[..count] == old digits + @digits_in(text[..at])
+    proof readable_join(self, text[..at], text[at..])
     (char, size) = text.decode_char(at) else break
     meaning = @meaning(char)
+    prove meaning == @first_meaning(text[at..])
     if meaning == unknown { break }
+    proof one_char_is_read(self, text[at..], size)
+    proof prefix_is_extended(self, text, at, at + size)
     digits[count] = meaning
     count += Int(meaning != separator)
     at += size
@@ -208,11 +220,26 @@ inline fn Alphabet.scan_ascii_symbols(self, text: [u8], edit digits: [Digit]) ->
   require digits.size >= text.size
 
   claim result <= text.size
+  claim every i in 0..result {
+    digits[i] == @byte_meanings[text[i]] and digits[i] < separator
+  }
 
   var at: Size = 0
   while at + 8 <= text.size {
+    invariant every k in 0..at {
+      digits[k] == @byte_meanings[text[k]] and digits[k] < separator
+    }
+
     var combined: Meaning = 0
     for i in 0..8 {
+      invariant every k in 0..at {
+        digits[k] == @byte_meanings[text[k]] and digits[k] < separator
+      }
+
+      invariant every k in at..at + i {
+        digits[k] == @byte_meanings[text[k]] and digits[k] <= combined
+      }
+
       meaning = @byte_meanings[text[at + i]]
       digits[at + i] = meaning
       combined |= meaning
@@ -240,15 +267,32 @@ fn Alphabet.meaning(self, char: Char) -> Meaning {
 pub fn Alphabet.find_last_symbols(self, text: [u8], count: Size) -> Size? {
   require count >= 1
 
+  spec places = @places_in(text, 0)
+
+  claim (result is none) == (places.size < count)
+  claim if result is some(at) { at == places[places.size - count] and at < text.size }
+
   var left = count
   for at in reverse 0..text.size {
-    if text.decode_char(at) is some((char, _)) and @meaning(char) < separator {
+    invariant left >= 1, left == count - @places_in(text[at..], at).size
+
+    proof places_of_suffix(self, text, 0, at)
+    prove text[at..][1..] == text[at + 1..]
+    if @has_symbol_at(text, at) {
       left -= 1
       if left == 0 { return at }
     }
   }
 
   none
+}
+
+inline fn Alphabet.has_symbol_at(self, text: [u8], at: Size) -> Bool {
+  require at < text.size
+
+  claim result == (@first_meaning(text[at..]) < separator)
+
+  text.decode_char(at) is some((char, _)) and @meaning(char) < separator
 }
 
 // The rest of this file is only for the claims.
@@ -265,6 +309,8 @@ spec fn are_distinct(symbols: [Char]) -> Bool {
 
 spec fn meaning_of(symbols: [Char], separators: [Char], code: Int) -> Int {
   opaque
+
+  claim 0 <= result < symbols.size or result == separator or result == unknown
 
   if symbols.find_where(symbol => Int(symbol) == code) is some(digit) { return digit }
   if separators.any(char => Int(char) == code) { separator } else { unknown }
@@ -298,4 +344,42 @@ pub spec fn Alphabet.symbol_for(self, digit: Int) -> [u8] {
 
 pub spec fn Alphabet.spelled(self, digits: [Int]) -> [u8] {
   digits.flat_map(digit => @symbol_for(digit))
+}
+
+// What the text's first character means. It's unknown if there's none, or if it isn't UTF-8.
+pub spec fn Alphabet.first_meaning(self, text: [u8]) -> Int {
+  if text.size == 0 or not utf8_whole(text, 0) { return unknown }
+  meaning_of(@symbols, @separators, utf8_point(text, 0))
+}
+
+// The number of bytes before the first thing that's neither a symbol nor a separator.
+pub spec fn Alphabet.readable_size(self, text: [u8]) -> Int {
+  decreases text.size
+
+  claim 0 <= result <= text.size
+
+  if @first_meaning(text) == unknown { return 0 }
+  utf8_width(text[0]) + @readable_size(text[utf8_width(text[0])..])
+}
+
+pub spec fn Alphabet.is_readable(self, text: [u8]) -> Bool { @readable_size(text) == text.size }
+
+// The digit of each symbol in the text.
+pub spec fn Alphabet.digits_in(self, text: [u8]) -> [Int] {
+  claim result.size <= text.size, are_digits(@symbols.size, result)
+
+  if text.size == 0 { return [] }
+  meaning = @first_meaning(text)
+  if meaning < separator { [meaning] + @digits_in(text[1..]) } else { @digits_in(text[1..]) }
+}
+
+// Where each of those symbols begins, if the text begins at `offset`.
+pub spec fn Alphabet.places_in(self, text: [u8], offset: Int) -> [Int] {
+  decreases text.size
+
+  claim result.size == @digits_in(text).size
+
+  if text.size == 0 { return [] }
+  later = @places_in(text[1..], offset + 1)
+  if @first_meaning(text) < separator { [offset] + later } else { later }
 }

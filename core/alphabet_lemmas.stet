@@ -24,3 +24,118 @@ proof fn ascii_is_spelled(alphabet: Alphabet, digits: [Int], text: [u8]) {
     ascii_is_spelled(alphabet, digits[..digits.size - 1], text[..text.size - 1])
   }
 }
+
+// No character of the text could be completed by what follows it.
+pub spec fn is_uncut(text: [u8]) -> Bool {
+  every i in 0..text.size { text[i] < 192 or i + utf8_width(text[i]) <= text.size }
+}
+
+proof fn readable_is_uncut(alphabet: Alphabet, text: [u8]) {
+  decreases text.size
+  require alphabet.is_readable(text)
+
+  claim is_uncut(text)
+
+  if text.size > 0 { readable_is_uncut(alphabet, text[utf8_width(text[0])..]) }
+}
+
+proof fn uncut_join(alphabet: Alphabet, a: [u8], b: [u8], offset: Int) {
+  decreases a.size
+  require is_uncut(a)
+
+  claim alphabet.digits_in(a + b) == alphabet.digits_in(a) + alphabet.digits_in(b)
+  claim alphabet.places_in(a + b, offset)
+    == alphabet.places_in(a, offset) + alphabet.places_in(b, offset + a.size)
+
+  if a.size > 0 {
+    prove (a + b)[1..] == a[1..] + b
+    prove alphabet.first_meaning(a + b) == alphabet.first_meaning(a)
+    uncut_join(alphabet, a[1..], b, offset + 1)
+  }
+}
+
+pub proof fn readable_join(alphabet: Alphabet, a: [u8], b: [u8]) {
+  decreases a.size
+  require alphabet.is_readable(a)
+
+  claim alphabet.readable_size(a + b) == a.size + alphabet.readable_size(b)
+
+  if a.size > 0 {
+    prove alphabet.first_meaning(a + b) == alphabet.first_meaning(a)
+    prove (a + b)[utf8_width(a[0])..] == a[utf8_width(a[0])..] + b
+    readable_join(alphabet, a[utf8_width(a[0])..], b)
+  }
+}
+
+pub proof fn digits_join(alphabet: Alphabet, a: [u8], b: [u8], offset: Int) {
+  require alphabet.is_readable(a)
+
+  claim alphabet.digits_in(a + b) == alphabet.digits_in(a) + alphabet.digits_in(b)
+  claim alphabet.places_in(a + b, offset)
+    == alphabet.places_in(a, offset) + alphabet.places_in(b, offset + a.size)
+
+  readable_is_uncut(alphabet, a)
+  uncut_join(alphabet, a, b, offset)
+}
+
+proof fn prefix_is_extended(alphabet: Alphabet, text: [u8], short: Int, long: Int) {
+  require 0 <= short <= long <= text.size
+  require alphabet.is_readable(text[..short]), alphabet.is_readable(text[short..long])
+
+  claim alphabet.is_readable(text[..long])
+  claim alphabet.digits_in(text[..long])
+    == alphabet.digits_in(text[..short]) + alphabet.digits_in(text[short..long])
+
+  prove text[..long] == text[..short] + text[short..long]
+
+  readable_join(alphabet, text[..short], text[short..long])
+  digits_join(alphabet, text[..short], text[short..long], 0)
+}
+
+proof fn ascii_run_is_read(alphabet: Alphabet, text: [u8], digits: [Int]) {
+  require digits.size == text.size
+  require every i in 0..text.size {
+    digits[i] == alphabet.byte_meanings[text[i]] and digits[i] < separator
+  }
+
+  claim alphabet.is_readable(text), alphabet.digits_in(text) == digits
+
+  if text.size > 0 {
+    prove text[0] < 128 and alphabet.first_meaning(text) == digits[0]
+    ascii_run_is_read(alphabet, text[1..], digits[1..])
+  }
+}
+
+proof fn one_char_is_read(alphabet: Alphabet, text: [u8], size: Int) {
+  spec meaning = alphabet.first_meaning(text)
+
+  require meaning != unknown, size == utf8_width(text[0])
+
+  claim size <= text.size, alphabet.is_readable(text[..size])
+  claim alphabet.digits_in(text[..size]) == if meaning == separator { [] } else { [meaning] }
+
+  prove alphabet.first_meaning(text[..size]) == meaning
+  continuations_are_skipped(alphabet, text[..size][1..])
+}
+
+proof fn continuations_are_skipped(alphabet: Alphabet, text: [u8]) {
+  require every byte in text { 128 <= byte < 192 }
+
+  claim alphabet.digits_in(text).size == 0
+
+  if text.size > 0 { continuations_are_skipped(alphabet, text[1..]) }
+}
+
+proof fn places_of_suffix(alphabet: Alphabet, text: [u8], offset: Int, at: Int) {
+  require 0 <= at <= text.size
+
+  spec all = alphabet.places_in(text, offset)
+  spec last = alphabet.places_in(text[at..], offset + at)
+
+  claim last.size <= all.size, all[all.size - last.size..] == last
+
+  if at > 0 {
+    prove text[1..][at - 1..] == text[at..]
+    places_of_suffix(alphabet, text[1..], offset + 1, at - 1)
+  }
+}
