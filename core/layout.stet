@@ -199,6 +199,45 @@ pub proof fn widths_rise(radix: Radix, shorter: Int, longer: Int) {
   }
 }
 
+// The number of inputs that are longer than `shorter` bytes, and no longer than `longest`.
+pub spec fn inputs_between(shorter: Int, longest: Int) -> Int {
+  decreases longest - shorter
+
+  claim result >= 0
+
+  if longest <= shorter {
+    0
+  } else {
+    Int(256).power(longest) + inputs_between(shorter, longest - 1)
+  }
+}
+
+pub proof fn shared_width_has_room(radix: Radix, shortest: Int, longest: Int) {
+  require 1 <= shortest <= longest, width_for(radix, shortest) == width_for(radix, longest)
+
+  claim Int(256).power(shortest) + inputs_between(shortest, longest) <= texts_used(radix, longest)
+  claim texts_used(radix, longest) <= radix.power(width_for(radix, longest))
+
+  every_input_has_room(radix, longest)
+  if shortest < longest {
+    widths_rise(radix, shortest, longest - 1)
+    widths_rise(radix, longest - 1, longest)
+    shared_width_has_room(radix, shortest, longest - 1)
+  }
+}
+
+// Above 256 symbols, a width that a length fills exactly would also be that of the length before.
+pub proof fn packed_has_few_symbols(radix: Radix, bytes: Int) {
+  require bytes >= 1, radix.power(width_for(radix, bytes)) == Int(256).power(bytes)
+
+  claim radix <= 256
+
+  every_input_has_room(radix, bytes)
+  every_input_has_room(radix, bytes - 1)
+  widths_rise(radix, bytes - 1, bytes)
+  power_grows_with_exponent(radix, width_for(radix, bytes - 1), width_for(radix, bytes))
+}
+
 // An ending that's as wide as a block counts as one more block.
 proof fn size_follows_from_width(layout: Layout, bytes: Size) {
   spec blocks = bytes / layout.block_bytes()

@@ -10,6 +10,25 @@ pub spec fn are_digits(radix: Int, digits: [Int]) -> Bool {
   every i in 0..digits.size { 0 <= digits[i] < radix }
 }
 
+// The row of this many digits that stands for a number.
+pub spec fn numeral(radix: Int, number: Int, width: Int) -> [Int] {
+  require radix >= 2
+
+  claim result.size == max(width, 0), are_digits(radix, result)
+
+  if width <= 0 { return [] }
+  numeral(radix, number / radix, width - 1) + [max(number, 0) % radix]
+}
+
+pub proof fn numeral_has_value(radix: Int, number: Int, width: Int) {
+  decreases width
+  require radix >= 2, width >= 0, 0 <= number < radix.power(width)
+
+  claim value(radix, numeral(radix, number, width)) == number
+
+  if width > 0 { numeral_has_value(radix, number / radix, width - 1) }
+}
+
 pub proof fn value_is_bounded(radix: Int, digits: [Int]) {
   require radix >= 1, are_digits(radix, digits)
 

@@ -1,0 +1,178 @@
+// The digits that the format gives any bytes, as README.md describes it, and the laws that follow
+// from that. This module is only for the claims.
+
+import ./layout {
+  Layout, inputs_between, packed_has_few_symbols, shared_width_has_room, widths_rise,
+}
+import ./numerals {
+  are_digits, numeral, numeral_has_value, same_value_same_digits, value, value_is_bounded,
+}
+
+// The digits of one whole block, or of an ending.
+pub spec fn block_digits(layout: Layout, block: [u8]) -> [Int] {
+  opaque
+
+  require block.size <= layout.block_bytes()
+
+  claim result.size == layout.widths[block.size], are_digits(layout.radix, result)
+
+  numeral(layout.radix, block_number(layout, block), layout.widths[block.size])
+}
+
+pub spec fn block_number(layout: Layout, block: [u8]) -> Int {
+  opaque
+
+  require block.size <= layout.block_bytes()
+
+  if layout.is_bit_packed() { return value(256, block) * spare_values(layout, block.size) }
+  marked_number(longest_like(layout, block.size), block)
+}
+
+// Lengths that share a width take consecutive ranges of its numbers, longest first.
+pub spec fn marked_number(longest: Int, block: [u8]) -> Int {
+  inputs_between(block.size, longest) + value(256, block)
+}
+
+// The longest length that has the same width as this one.
+pub spec fn longest_like(layout: Layout, size: Int) -> Int {
+  opaque
+
+  require 0 <= size <= layout.block_bytes()
+
+  claim size <= result <= layout.block_bytes(), layout.widths[result] == layout.widths[size]
+  claim every longer in result + 1..layout.widths.size {
+    layout.widths[longer] != layout.widths[size]
+  }
+
+  layout.widths.find_last(layout.widths[size]) else size
+}
+
+// Multiplying by this puts a bit-packed ending's spare zero bits last.
+pub spec fn spare_values(layout: Layout, size: Int) -> Int {
+  opaque
+
+  require 0 <= size <= layout.block_bytes()
+
+  Int(2).power(layout.radix.trailing_zeros() * layout.widths[size] - 8 * size)
+}
+
+pub spec fn is_ending(layout: Layout, bytes: [u8]) -> Bool {
+  1 <= bytes.size < layout.block_bytes()
+}
+
+// Whether some ending gives these digits.
+pub spec fn spells_ending(layout: Layout, digits: [Int]) -> Bool {
+  opaque
+
+  any bytes: List<u8> {
+    is_ending(layout, bytes) and block_digits(layout, bytes) == digits
+  }
+}
+
+// A block's number always fits in its width.
+pub proof fn block_has_number(layout: Layout, block: [u8]) {
+  require 1 <= block.size <= layout.block_bytes()
+
+  claim 0 <= block_number(layout, block) < layout.radix.power(layout.widths[block.size])
+  claim value(layout.radix, block_digits(layout, block)) == block_number(layout, block)
+  claim if block.size == layout.block_bytes() { block_number(layout, block) == value(256, block) }
+
+  value_is_bounded(256, block)
+  if layout.is_bit_packed() {
+    spare_bits_fill_the_width(layout, block.size)
+    prove value(256, block) * spare_values(layout, block.size)
+      < Int(256).power(block.size) * spare_values(layout, block.size)
+  } else {
+    shared_width_has_room(layout.radix, block.size, longest_like(layout, block.size))
+  }
+
+  prove 0 <= block_number(layout, block) < layout.radix.power(layout.widths[block.size])
+  numeral_has_value(layout.radix, block_number(layout, block), layout.widths[block.size])
+}
+
+// A block's digits are the only ones of their width that have its number.
+pub proof fn number_gives_digits(layout: Layout, block: [u8], digits: [Int]) {
+  require 1 <= block.size <= layout.block_bytes(), are_digits(layout.radix, digits)
+
+  claim (block_digits(layout, block) == digits)
+    == (digits.size == layout.widths[block.size]
+      and value(layout.radix, digits) == block_number(layout, block))
+
+  block_has_number(layout, block)
+  if digits.size == layout.widths[block.size] {
+    same_value_same_digits(layout.radix, block_digits(layout, block), digits)
+  }
+}
+
+pub proof fn spare_bits_fill_the_width(layout: Layout, size: Int) {
+  require layout.is_bit_packed(), 1 <= size <= layout.block_bytes()
+
+  spec spare = spare_values(layout, size)
+  spec width = layout.widths[size]
+
+  claim spare >= 1, Int(256).power(size) * spare == layout.radix.power(width)
+  claim width <= layout.block_symbols()
+  claim layout.radix.power(layout.block_symbols() - width) * spare
+    == Int(256).power(layout.block_bytes() - size)
+
+  bits = layout.radix.trailing_zeros()
+  dropped = layout.block_symbols() - width
+  shift_is_power(bits)
+  prove layout.radix == Int(2).power(bits)
+  widths_rise(layout.radix, size, layout.block_bytes())
+  shared_width_has_room(layout.radix, size, size)
+  power_of_power(2, bits, width)
+  power_of_power(2, 8, size)
+  power_grows_with_exponent(2, bits * width, 8 * size)
+  prove bits * width >= 8 * size
+  power_of_sum(2, 8 * size, bits * width - 8 * size)
+  power_of_power(2, bits, dropped)
+  power_of_power(2, 8, layout.block_bytes() - size)
+  power_of_sum(2, bits * dropped, bits * width - 8 * size)
+  prove bits * dropped + (bits * width - 8 * size) == 8 * (layout.block_bytes() - size)
+}
+
+// In a bit-packed layout, no two lengths share a width.
+pub proof fn packed_widths_differ(layout: Layout, a: Int, b: Int) {
+  require layout.is_bit_packed(), 0 <= a <= layout.block_bytes(), 0 <= b <= layout.block_bytes()
+
+  claim if layout.widths[a] == layout.widths[b] { a == b }
+
+  spare_bits_fill_the_width(layout, layout.block_bytes())
+  packed_has_few_symbols(layout.radix, layout.block_bytes())
+  widths_rise(layout.radix, min(a, b), max(a, b))
+}
+
+// No two blocks or endings have the same digits.
+pub proof fn blocks_differ(layout: Layout, a: [u8], b: [u8]) {
+  require 1 <= a.size <= b.size <= layout.block_bytes()
+  require block_digits(layout, a) == block_digits(layout, b)
+
+  claim a == b
+
+  block_has_number(layout, a)
+  block_has_number(layout, b)
+  prove layout.widths[a.size] == layout.widths[b.size]
+  if layout.is_bit_packed() {
+    packed_widths_differ(layout, a.size, b.size)
+    spare_bits_fill_the_width(layout, a.size)
+  } else {
+    prove longest_like(layout, a.size) == longest_like(layout, b.size)
+    value_is_bounded(256, a)
+    value_is_bounded(256, b)
+    ranges_are_apart(a.size, b.size, longest_like(layout, b.size))
+  }
+
+  prove a.size == b.size and value(256, a) == value(256, b)
+  same_value_same_digits(256, a, b)
+}
+
+proof fn ranges_are_apart(shorter: Int, longer: Int, longest: Int) {
+  require 0 <= shorter <= longer <= longest
+
+  claim if shorter < longer {
+    inputs_between(longer, longest) + Int(256).power(longer) <= inputs_between(shorter, longest)
+  }
+
+  if longer < longest { ranges_are_apart(shorter, longer, longest - 1) }
+}
