@@ -40,6 +40,7 @@ pub type Codec {
   base: Frozen<Base>,
   lines: Frozen<Lines>?,
 }
+  claim @layout.radix == @alphabet.symbols.size, @base.radix == @layout.radix
 
 data Lines { width: Positive, separator: Text }
 

@@ -12,6 +12,7 @@ pub type BlockLimit = Int where it >= 1
 pub type Layout { pub readonly radix: Radix, pub readonly widths: List<Size> }
   where widths.size >= 2
   claim every bytes in 0..@widths.size { @widths[bytes] == width_for(@radix, bytes) }
+  claim every bytes in 1..@widths.size { 1 <= @widths[bytes] <= 8 * bytes }
 
 pub fn Layout.new(radix: Radix, max_block_bytes: BlockLimit) -> Layout {
   claim result.radix == radix, result.block_bytes() <= max_block_bytes
@@ -27,6 +28,10 @@ pub fn Layout.new(radix: Radix, max_block_bytes: BlockLimit) -> Layout {
 
   var widths = narrowest_widths(radix, max_block_bytes)
   widths.truncate(least_wasteful(widths) + 1)
+  prove every bytes in 1..widths.size { 1 <= widths[bytes] <= 8 * bytes } by {
+    width_is_bounded(radix, bytes)
+  }
+
   Layout { radix, widths }
 }
 
@@ -197,6 +202,19 @@ pub proof fn widths_rise(radix: Radix, shorter: Int, longer: Int) {
     widths_rise(radix, shorter, longer - 1)
     if longer > 1 and radix <= 256 { no_symbol_is_spare(radix, longer - 1) }
   }
+}
+
+// No alphabet does worse than binary.
+proof fn width_is_bounded(radix: Radix, bytes: Int) {
+  require bytes >= 0
+
+  claim min(bytes, 1) <= width_for(radix, bytes) <= 8 * bytes
+
+  widths_rise(radix, 0, bytes)
+  if bytes > 0 { width_is_bounded(radix, bytes - 1) }
+  power_of_power(2, 8, bytes)
+  power_grows_with_base(2, radix, 8 * bytes)
+  fewest_digits(radix, Int(256).power(bytes), 8 * bytes)
 }
 
 // The number of inputs that are longer than `shorter` bytes, and no longer than `longest`.
