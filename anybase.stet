@@ -3,13 +3,15 @@
 
 pub module
 
-part encoder, decoder, lengths
+part encoder, decoder, lengths, definitions, encoder_lemmas
 
-import ./core/alphabet { Alphabet }
+import ./core/alphabet { Alphabet, spelled_join }
 import ./core/base { Base, Shape }
 import ./core/endings
+import ./core/format { agreeing_blocks, blocks_have_room, input_digits, input_join, is_whole }
 import ./core/group { Digit }
 import ./core/layout { Layout }
+import ./core/numerals { are_digits }
 
 pub type AlphabetError = alphabet.AlphabetError
 

@@ -2,6 +2,8 @@ part of anybase
 
 // Encodes all of the input at once.
 pub fn Codec.encode(self, bytes: [u8]) -> Text {
+  claim result == @text_for(bytes)
+
   var encoder = @encoder()
   text = encoder.push(bytes)
   text + encoder.finish()
@@ -12,34 +14,66 @@ pub unique type Encoder {
   codec: Codec,
   pending: List<u8> = [],    // less than a block
   digits: List<Digit> = [],  // scratch space
-  column: Size = 0,          // symbols on the current line
+  column: Int = 0,           // symbols on the current line
 }
+  claim @pending.size < @codec.block_bytes(), @column >= 0
 
-pub fn Codec.encoder(self) -> Encoder { Encoder { codec: self } }
+pub fn Codec.encoder(self) -> Encoder {
+  claim every input: List<u8> { result.text_after(input) == @text_for(input) }
+
+  Encoder { codec: self }
+}
 
 // Returns the text for each block that this chunk completes.
 pub fn Encoder.push(edit self, chunk: [u8]) -> Text {
+  claim every later: List<u8> {
+    (old self).text_after(chunk + later) == result + @text_after(later)
+  }
+
   block_bytes = @codec.block_bytes()
   var text = "", rest = chunk
+  spec var written: [u8] = []
   if not @pending.is_empty() {
     filling = chunk.first_items(block_bytes - @pending.size)
     @pending.extend(filling)
+    prove every later: List<u8> { old @pending + (filling + later) == @pending + later }
     if @pending.size < block_bytes { return text }
+    spec written = @pending
     @write_blocks(replace(edit @pending, []), edit text)
     rest = chunk[filling.size..]
   }
 
-  whole = rest.size - rest.size % block_bytes
-  for piece in rest[..whole].chunks(piece_size.round_up(block_bytes)) {
+  var blocks = rest[..rest.size - rest.size % block_bytes]
+  ending = rest[blocks.size..]
+  while not blocks.is_empty() {
+    decreases blocks.size
+    invariant @pending.is_empty(), is_whole(@codec.layout.value, blocks)
+    invariant written + blocks + ending == old @pending + chunk
+    invariant @codec.wrote(written, old @column, text, @column)
+
+    piece = blocks.first_items(piece_size.round_up(block_bytes))
+    proof input_join(@codec.layout.value, piece, blocks[piece.size..])
+    proof text_goes_on(@codec, written, old @column, text, @column, piece)
     @write_blocks(piece, edit text)
+    spec written += piece
+    blocks = blocks[piece.size..]
   }
 
-  @pending.extend(rest[whole..])
+  @pending.extend(ending)
+  prove every later: List<u8> {
+    (old self).text_after(chunk + later) == text + @text_after(later)
+  } by {
+    prove old @pending + (chunk + later) == written + (@pending + later)
+    text_goes_on(@codec, written, old @column, text, @column, @pending + later)
+  }
+
   text
 }
 
 // Returns the text for the short ending, if there is one. Without it, the last bytes are lost.
 pub fn Encoder.finish(take self) -> Text {
+  claim result == (old self).text_after([])
+
   var text = ""
   if not @pending.is_empty() {
     @digits = endings.write(@codec.layout.value, @codec.base.value, @pending)
@@ -50,27 +84,53 @@ pub fn Encoder.finish(take self) -> Text {
 }
 
 fn Encoder.write_blocks(edit self, bytes: [u8], edit text: Text) {
+  proved require is_whole(@codec.layout.value, bytes)
+
+  spec digits = input_digits((old @codec).layout.value, bytes)
+
+  claim text == old text + @codec.laid_out(digits, old @column)
+  claim @column == @codec.column_after(digits.size, old @column)
+
   shape = @codec.shape()
   count = bytes.size / shape.bytes * shape.digits
   @digits.grow_to(count, 0)
   @digits.truncate(count)
+  proof blocks_have_room(@codec.layout.value, shape, bytes)
   @codec.base.to_digits(shape, bytes, edit @digits)
+  proof agreeing_blocks(@codec.layout.value, shape, bytes, @digits, bytes.size / shape.bytes)
+  prove @digits == digits
   @write_digits(edit text)
 }
 
 // A break is written only when a symbol follows it, so the text never ends with one.
 fn Encoder.write_digits(edit self, edit text: Text) {
+  proved require are_digits(@codec.layout.radix, @digits)
+
+  claim text == old text + @codec.laid_out(@digits, old @column)
+  claim @column == @codec.column_after(@digits.size, old @column)
+
+  proof if @codec.lines is none { one_line(@codec, @digits, @column) }
   lines = @codec.lines else return @codec.alphabet.spell(@digits, edit text)
   var rest = @digits[..]
   while not rest.is_empty() {
     decreases rest.size
+    invariant @column >= 0, are_digits(@codec.layout.radix, rest)
+    invariant text + @codec.laid_out(rest, @column)
+      == old text + @codec.laid_out(@digits, old @column)
+    invariant @codec.column_after(rest.size, @column)
+      == @codec.column_after(@digits.size, old @column)
 
     if @column >= lines.width {
       text.add(lines.separator)
       @column = 0
     }
 
+    prove text + @codec.laid_out(rest, @column) == old text + @codec.laid_out(@digits, old @column)
+    prove @codec.column_after(rest.size, @column) == @codec.column_after(@digits.size, old @column)
     line = rest.first_items(lines.width - @column)
+    proof one_line(@codec, line, @column)
+    proof lines_join(@codec, line, rest[line.size..], @column)
+    prove rest == line + rest[line.size..]
     @codec.alphabet.spell(line, edit text)
     @column += line.size
     rest = rest[line.size..]

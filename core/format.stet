@@ -1,12 +1,27 @@
 // The digits that the format gives any bytes, as README.md describes it, and the laws that follow
 // from that. This module is only for the claims.
 
+import ./base { Shape, block_of }
+import ./group { Digit }
 import ./layout {
   Layout, inputs_between, packed_has_few_symbols, shared_width_has_room, widths_rise,
 }
 import ./numerals {
   are_digits, numeral, numeral_has_value, same_value_same_digits, value, value_is_bounded,
 }
+
+// The digits of each whole block in turn, and then those of the ending.
+pub spec fn input_digits(layout: Layout, bytes: [u8]) -> [Int] {
+  decreases bytes.size
+
+  claim are_digits(layout.radix, result), (result.size == 0) == (bytes.size == 0)
+
+  if bytes.size == 0 { return [] }
+  size = min(bytes.size, layout.block_bytes())
+  block_digits(layout, bytes[..size]) + input_digits(layout, bytes[size..])
+}
+
+pub spec fn is_whole(layout: Layout, bytes: [u8]) -> Bool { bytes.size % layout.block_bytes() == 0 }
 
 // The digits of one whole block, or of an ending.
 pub spec fn block_digits(layout: Layout, block: [u8]) -> [Int] {
@@ -175,4 +190,61 @@ proof fn ranges_are_apart(shorter: Int, longer: Int, longest: Int) {
   }
 
   if longer < longest { ranges_are_apart(shorter, longer, longest - 1) }
+}
+
+pub proof fn input_join(layout: Layout, a: [u8], b: [u8]) {
+  decreases a.size
+  require is_whole(layout, a)
+
+  claim input_digits(layout, a + b) == input_digits(layout, a) + input_digits(layout, b)
+  claim is_whole(layout, a + b) == is_whole(layout, b)
+
+  size = layout.block_bytes()
+  if a.size > 0 {
+    prove a.size >= size and is_whole(layout, a[size..])
+    prove (a + b)[..size] == a[..size] and (a + b)[size..] == a[size..] + b
+    input_join(layout, a[size..], b)
+  }
+}
+
+// What `Base` claims of each block makes its digits the format's.
+pub proof fn agreeing_blocks(
+  layout: Layout,
+  shape: Shape,
+  bytes: [u8],
+  digits: [Digit],
+  count: Int,
+) {
+  decreases count
+  require shape.bytes == layout.block_bytes(), shape.digits == layout.block_symbols()
+  require count >= 0, count * shape.bytes <= bytes.size, count * shape.digits <= digits.size
+  require every block in 0..count { shape.agrees(layout.radix, bytes, digits, block) }
+
+  claim input_digits(layout, bytes[..count * shape.bytes]) == digits[..count * shape.digits]
+
+  if count > 0 {
+    agreeing_blocks(layout, shape, bytes, digits, count - 1)
+    before = bytes[..(count - 1) * shape.bytes]
+    block = bytes[before.size..count * shape.bytes]
+    row = digits[(count - 1) * shape.digits..count * shape.digits]
+    prove shape.agrees(layout.radix, bytes, digits, count - 1)
+    prove block_of(bytes, shape.bytes, count - 1) == block
+      and block_of(digits, shape.digits, count - 1) == row
+    block_has_number(layout, block)
+    number_gives_digits(layout, block, row)
+    prove input_digits(layout, block) == row
+    input_join(layout, before, block)
+    prove bytes[..count * shape.bytes] == before + block
+  }
+}
+
+pub proof fn blocks_have_room(layout: Layout, shape: Shape, bytes: [u8]) {
+  require shape.bytes == layout.block_bytes(), shape.digits == layout.block_symbols()
+
+  claim every block in 0..bytes.size / shape.bytes {
+    shape.bytes_value(bytes, block) < layout.radix.power(shape.digits)
+  } by {
+    prove block_of(bytes, shape.bytes, block).size == shape.bytes
+    block_has_number(layout, block_of(bytes, shape.bytes, block))
+  }
 }

@@ -1,0 +1,64 @@
+part of anybase
+
+spec fn Codec.column_after(self, symbols: Int, column: Int) -> Int {
+  decreases symbols
+
+  if symbols <= 0 { column } else { @column_after(symbols - 1, @next_column(column)) }
+}
+
+// These whole blocks were written as this text, which went from one column to the other.
+spec fn Codec.wrote(self, bytes: [u8], from: Int, text: [u8], to: Int) -> Bool {
+  digits = input_digits(@layout.value, bytes)
+  is_whole(@layout.value, bytes)
+    and text == @laid_out(digits, from)
+    and to == @column_after(digits.size, from)
+}
+
+proof fn lines_join(codec: Codec, a: [Int], b: [Int], column: Int) {
+  decreases a.size
+
+  spec middle = codec.column_after(a.size, column)
+
+  claim codec.laid_out(a + b, column) == codec.laid_out(a, column) + codec.laid_out(b, middle)
+  claim codec.column_after(a.size + b.size, column) == codec.column_after(b.size, middle)
+
+  if a.size > 0 {
+    prove (a + b)[1..] == a[1..] + b
+    lines_join(codec, a[1..], b, codec.next_column(column))
+  }
+}
+
+proof fn one_line(codec: Codec, digits: [Int], column: Int) {
+  decreases digits.size
+  require if codec.lines is some(lines) { column + digits.size <= lines.width }
+
+  claim codec.laid_out(digits, column) == codec.alphabet.spelled(digits)
+  claim codec.column_after(digits.size, column)
+    == if codec.lines is none { column } else { column + digits.size }
+
+  if digits.size > 0 {
+    one_line(codec, digits[1..], codec.next_column(column))
+    spelled_join(codec.alphabet.value, digits[..1], digits[1..])
+  }
+}
+
+// After whole blocks, the text goes on as that of a new input would from the same column.
+proof fn text_goes_on(codec: Codec, bytes: [u8], from: Int, text: [u8], to: Int, later: [u8]) {
+  require codec.wrote(bytes, from, text, to)
+
+  spec layout = codec.layout.value
+  spec rest = codec.laid_out(input_digits(layout, later), to)
+
+  claim codec.laid_out(input_digits(layout, bytes + later), from) == text + rest
+  claim if is_whole(layout, later) {
+    codec.wrote(
+      bytes + later,
+      from,
+      text + rest,
+      codec.column_after(input_digits(layout, later).size, to),
+    )
+  }
+
+  input_join(layout, bytes, later)
+  lines_join(codec, input_digits(layout, bytes), input_digits(layout, later), from)
+}
