@@ -7,6 +7,14 @@ pub spec fn Codec.text_for(self, bytes: [u8]) -> [u8] {
   @laid_out(input_digits(@layout.value, bytes), 0)
 }
 
+// What's first wrong with a text, or none if nothing is.
+pub spec fn Codec.error_in(self, text: [u8]) -> Refusal? { @first_error(Progress {}, text) }
+
+// A DecodeError, with no limit on its offset.
+pub spec data Refusal { offset: Int, problem: Problem }
+
+pub spec fn DecodeError.refusal(self) -> Refusal { Refusal { offset: @offset, problem: @problem } }
+
 // All that an encoder has yet to return, if `later` is the rest of its input.
 pub spec fn Encoder.text_after(self, later: [u8]) -> [u8] {
   @codec.laid_out(input_digits(@codec.layout.value, @pending + later), @column)
@@ -27,4 +35,61 @@ internal spec fn Codec.break_at(self, column: Int) -> [u8] {
 internal spec fn Codec.next_column(self, column: Int) -> Int {
   lines = @lines else return column
   if column >= lines.width { 1 } else { column + 1 }
+}
+
+// How far a text has been read, and the digits that follow its whole blocks so far.
+internal spec data Progress { offset: Int = 0, pending: List<Int> = [], pending_offset: Int = 0 }
+
+// The first error in the text that follows `start`.
+internal spec fn Codec.first_error(self, start: Progress, text: [u8]) -> Refusal? {
+  opaque
+
+  size = @alphabet.readable_size(text)
+  stop = @advanced(start, text[..size])
+  @visible_error(stop, text[size..]) else @ending_error(stop)
+}
+
+// The progress after some symbols and separators.
+internal spec fn Codec.advanced(self, start: Progress, text: [u8]) -> Progress {
+  opaque
+
+  claim result.offset == start.offset + text.size,
+    not starts_with_block(@layout.value, result.pending)
+  claim if result.pending.size == 0 { result.pending_offset == 0 }
+
+  pending = leftover(@layout.value, start.pending + @alphabet.digits_in(text))
+  places = @alphabet.places_in(text, start.offset)
+  pending_offset = if pending.size == 0 {
+    0
+  } else if pending.size <= places.size {
+    places[places.size - pending.size]
+  } else {
+    start.pending_offset
+  }
+
+  Progress { offset: start.offset + text.size, pending, pending_offset }
+}
+
+// An error that doesn't depend on where the text ends. A bad block comes before a bad character.
+internal spec fn Codec.visible_error(self, stop: Progress, unreadable: [u8]) -> Refusal? {
+  if is_impossible(@layout.value, stop.pending) {
+    return Refusal { offset: stop.pending_offset, problem: :impossible_block }
+  }
+
+  if unreadable.size == 0 { return none }
+  Refusal { offset: stop.offset, problem: problem_with(unreadable) }
+}
+
+internal spec fn problem_with(unreadable: [u8]) -> Problem {
+  if unreadable.size == 0 or not utf8_whole(unreadable, 0) { return :not_utf8 }
+  :unknown_symbol(Char.of(u32(utf8_point(unreadable, 0))) else never)
+}
+
+internal spec fn Codec.ending_error(self, stop: Progress) -> Refusal? {
+  if stop.pending.size == 0 or spells_ending(@layout.value, stop.pending) { return none }
+  has_width = @layout.widths.has(stop.pending.size)
+  Refusal {
+    offset: stop.pending_offset,
+    problem: if has_width { :impossible_block } else { :impossible_length },
+  }
 }

@@ -67,6 +67,22 @@ pub proof fn readable_join(alphabet: Alphabet, a: [u8], b: [u8]) {
   }
 }
 
+pub proof fn readable_prefix(alphabet: Alphabet, text: [u8]) {
+  decreases text.size
+
+  spec size = alphabet.readable_size(text)
+
+  claim alphabet.is_readable(text[..size]), alphabet.readable_size(text[size..]) == 0
+
+  if size > 0 {
+    width = utf8_width(text[0])
+    readable_prefix(alphabet, text[width..])
+    prove alphabet.first_meaning(text[..size]) == alphabet.first_meaning(text)
+    prove text[..size][width..] == text[width..][..size - width]
+    prove text[size..] == text[width..][size - width..]
+  }
+}
+
 pub proof fn digits_join(alphabet: Alphabet, a: [u8], b: [u8], offset: Int) {
   require alphabet.is_readable(a)
 

@@ -84,6 +84,27 @@ pub spec fn spells_ending(layout: Layout, digits: [Int]) -> Bool {
   }
 }
 
+pub spec fn starts_with_block(layout: Layout, digits: [Int]) -> Bool {
+  digits.size >= layout.block_symbols()
+    and value(layout.radix, digits[..layout.block_symbols()]) < Int(256).power(layout.block_bytes())
+}
+
+// What follows the whole blocks that some digits start with.
+pub spec fn leftover(layout: Layout, digits: [Int]) -> [Int] {
+  decreases digits.size
+
+  claim result.size <= digits.size, not starts_with_block(layout, result)
+
+  if not starts_with_block(layout, digits) { return digits }
+  leftover(layout, digits[layout.block_symbols()..])
+}
+
+// The leftover digits have a whole block's width, and aren't an ending that's that wide.
+pub spec fn is_impossible(layout: Layout, left: [Int]) -> Bool {
+  left.size > layout.block_symbols()
+    or (left.size == layout.block_symbols() and not spells_ending(layout, left))
+}
+
 // A block's number always fits in its width.
 pub proof fn block_has_number(layout: Layout, block: [u8]) {
   require 1 <= block.size <= layout.block_bytes()
@@ -247,4 +268,45 @@ pub proof fn blocks_have_room(layout: Layout, shape: Shape, bytes: [u8]) {
     prove block_of(bytes, shape.bytes, block).size == shape.bytes
     block_has_number(layout, block_of(bytes, shape.bytes, block))
   }
+}
+
+pub proof fn blocks_are_not_left(layout: Layout, bytes: [u8], later: [Int]) {
+  decreases bytes.size
+  require is_whole(layout, bytes)
+
+  claim leftover(layout, input_digits(layout, bytes) + later) == leftover(layout, later)
+
+  size = layout.block_bytes()
+  if bytes.size > 0 {
+    prove bytes.size >= size and is_whole(layout, bytes[size..])
+    digits = input_digits(layout, bytes) + later
+    prove digits[..layout.block_symbols()] == block_digits(layout, bytes[..size])
+    prove digits[layout.block_symbols()..] == input_digits(layout, bytes[size..]) + later
+    block_has_number(layout, bytes[..size])
+    value_is_bounded(256, bytes[..size])
+    blocks_are_not_left(layout, bytes[size..], later)
+  }
+}
+
+pub proof fn leftover_join(layout: Layout, a: [Int], b: [Int]) {
+  decreases a.size
+
+  claim leftover(layout, a + b) == leftover(layout, leftover(layout, a) + b)
+
+  width = layout.block_symbols()
+  if starts_with_block(layout, a) {
+    prove (a + b)[..width] == a[..width] and (a + b)[width..] == a[width..] + b
+    leftover_join(layout, a[width..], b)
+  }
+}
+
+// More digits either add to what's left over, or complete a block that uses all of it up.
+pub proof fn leftover_grows_or_goes(layout: Layout, left: [Int], more: [Int]) {
+  require not starts_with_block(layout, left)
+
+  claim leftover(layout, left + more) == left + more
+    or (left.size < layout.block_symbols() and leftover(layout, left + more).size < more.size)
+
+  width = layout.block_symbols()
+  if left.size >= width { prove (left + more)[..width] == left[..width] }
 }

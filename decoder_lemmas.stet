@@ -1,0 +1,62 @@
+part of anybase
+
+proof fn progress_join(codec: Codec, start: Progress, a: [u8], b: [u8]) {
+  require codec.alphabet.is_readable(a)
+
+  claim codec.advanced(start, a + b) == codec.advanced(codec.advanced(start, a), b)
+
+  middle = codec.advanced(start, a)
+  first = start.pending + codec.alphabet.digits_in(a)
+  more = codec.alphabet.digits_in(b)
+  digits_join(codec.alphabet.value, a, b, start.offset)
+  prove start.pending + codec.alphabet.digits_in(a + b) == first + more
+  leftover_join(codec.layout.value, first, more)
+  leftover_grows_or_goes(codec.layout.value, middle.pending, more)
+}
+
+// The error in a text is the one in whatever follows a readable piece of it.
+proof fn error_is_later(codec: Codec, start: Progress, piece: [u8], later: [u8]) {
+  require codec.alphabet.is_readable(piece)
+
+  claim codec.first_error(start, piece + later)
+    == codec.first_error(codec.advanced(start, piece), later)
+
+  size = codec.alphabet.readable_size(later)
+  readable_join(codec.alphabet.value, piece, later)
+  prove (piece + later)[..piece.size + size] == piece + later[..size]
+  prove (piece + later)[piece.size + size..] == later[size..]
+  progress_join(codec, start, piece, later[..size])
+}
+
+// What follows the piece doesn't complete any of its characters.
+spec fn is_cut_cleanly(piece: [u8], later: [u8]) -> Bool {
+  every i in 0..piece.size { utf8_whole(piece + later, i) == utf8_whole(piece, i) }
+}
+
+// An error that can be seen in a piece is the first error, whatever follows.
+proof fn error_is_final(codec: Codec, start: Progress, piece: [u8], later: [u8]) {
+  spec size = codec.alphabet.readable_size(piece)
+  spec seen = codec.visible_error(codec.advanced(start, piece[..size]), piece[size..])
+
+  require is_cut_cleanly(piece, later), seen is not none
+
+  claim codec.first_error(start, piece + later) == seen
+
+  alphabet = codec.alphabet.value
+  stop = codec.advanced(start, piece[..size])
+  unread = piece[size..] + later
+  readable_prefix(alphabet, piece)
+  prove piece + later == piece[..size] + unread
+  error_is_later(codec, start, piece[..size], unread)
+  if is_impossible(codec.layout.value, stop.pending) {
+    good = unread[..alphabet.readable_size(unread)]
+    leftover_grows_or_goes(codec.layout.value, stop.pending, alphabet.digits_in(good))
+    prove codec.first_error(stop, unread) == seen
+  } else {
+    prove utf8_whole(unread, 0) == utf8_whole(piece[size..], 0)
+    prove alphabet.readable_size(unread) == 0
+    prove problem_with(unread) == problem_with(piece[size..])
+    prove codec.advanced(stop, []) == stop
+    prove codec.first_error(stop, unread) == seen
+  }
+}
