@@ -5,12 +5,15 @@ pub module
 
 part encoder, decoder, lengths, definitions, encoder_lemmas, decoder_lemmas
 
-import ./core/alphabet { Alphabet, digits_join, readable_join, readable_prefix, spelled_join }
+import ./core/alphabet {
+  Alphabet, digits_join, places_shift, readable_join, readable_prefix, spelled_join,
+}
 import ./core/base { Base, Shape }
 import ./core/endings
 import ./core/format {
-  agreeing_blocks, blocks_have_room, input_digits, input_join, is_whole, blocks_are_not_left,
-  is_impossible, leftover, leftover_grows_or_goes, leftover_join, spells_ending, starts_with_block,
+  agreeing_blocks, blocks_have_room, blocks_were_read, input_digits, input_join, is_whole,
+  blocks_are_not_left, is_impossible, leftover, leftover_grows_or_goes, leftover_join,
+  spells_ending, starts_with_block,
 }
 import ./core/group { Digit }
 import ./core/layout { Layout }

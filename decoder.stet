@@ -23,32 +23,66 @@ DecodeError is Shown {
 
 // Decodes a whole text, which may be a Text or its UTF-8.
 pub fn Codec.decode(self, text: [u8]) -> List<u8> fails DecodeError {
+  claim if succeeds {
+    @error_in(text) is none and @alphabet.digits_in(text) == input_digits(@layout.value, result)
+  }
+
+  claim if fails error { @error_in(text) == error.refusal() }
+
   var decoder = @decoder()
   var bytes = decoder.push(text)
-  bytes.append(decoder.finish())
+  ending = decoder.finish()
+  proof input_join(@layout.value, bytes, ending)
+  bytes.append(ending)
   bytes
 }
 
 // Decodes a stream. The bytes from each `push` and from `finish` join up to what `decode` gives.
 // Once a call has failed, every later one fails in the same way.
-pub unique type Decoder {
+pub unique type Decoder { reader: Reader, error: DecodeError? = none }
+  claim if @error is none { @reader.is_waiting() }
+
+// A decoder's place in its text. After an error it's of no more use.
+type Reader {
   codec: Codec,
   offset: Int = 0,              // of the first byte that hasn't been scanned
   partial_char: List<u8> = [],  // the start of a character that the last chunk cut off
   pending: List<Digit> = [],    // scanned, but not yet converted
   pending_offset: Int = 0,      // of the first pending digit's symbol
-  error: DecodeError? = none,
 }
+  claim are_digits(@codec.layout.radix, @pending)
 
-pub fn Codec.decoder(self) -> Decoder { Decoder { codec: self } }
+pub fn Codec.decoder(self) -> Decoder {
+  claim every text: List<u8> {
+    result.error_after(text) == @error_in(text)
+      and result.digits_after(text) == @alphabet.digits_in(text)
+  }
+
+  Decoder { reader: Reader { codec: self } }
+}
 
 // Returns the bytes of each block that this chunk completes. It may end inside a character.
 pub fn Decoder.push(edit self, chunk: [u8]) -> List<u8> fails DecodeError {
+  spec layout = (old @reader).codec.layout.value
+
+  claim every later: List<u8> { @error_after(later) == (old self).error_after(chunk + later) }
+  claim if fails error {
+    every later: List<u8> { @error_after(later) == error.refusal() }
+  }
+
+  claim if succeeds {
+    is_whole(layout, result) and every later: List<u8> {
+      (old self).digits_after(chunk + later) == input_digits(layout, result) + @digits_after(later)
+    }
+  }
+
   if @error is some(error) { fail error }
-  (if @partial_char.is_empty() {
-    @read(chunk)
+  spec text = @reader.partial_char + chunk
+  prove every later: List<u8> { @reader.partial_char + (chunk + later) == text + later }
+  (if @reader.partial_char.is_empty() {
+    @reader.read(chunk)
   } else {
-    @read(concat([@partial_char, chunk]))
+    @reader.read(concat([@reader.partial_char, chunk]))
   }) catch error {
     @error = error
     fail error
@@ -58,7 +92,32 @@ pub fn Decoder.push(edit self, chunk: [u8]) -> List<u8> fails DecodeError {
 // Returns the bytes of the short ending, if there is one. The text isn't known to be valid until
 // this has succeeded.
 pub fn Decoder.finish(take self) -> List<u8> fails DecodeError {
+  claim if fails error { @error_after([]) == error.refusal() }
+  claim if succeeds {
+    @error_after([]) is none
+      and @digits_after([]) == input_digits(@reader.codec.layout.value, result)
+  }
+
   if @error is some(error) { fail error }
+  prove @reader.partial_char + [] == @reader.partial_char
+  @reader.finish()
+}
+
+fn Reader.finish(self) -> List<u8> fails DecodeError {
+  proved require @is_waiting()
+
+  claim if fails error {
+    @codec.first_error(@progress(), @partial_char) == error.refusal()
+  }
+
+  claim if succeeds {
+    @codec.first_error(@progress(), @partial_char) is none
+      and @partial_char.is_empty()
+      and @pending == input_digits(@codec.layout.value, result)
+  }
+
+  prove @codec.alphabet.readable_size(@partial_char) == 0
+  prove @codec.advanced(@progress(), @partial_char[..0]) == @progress()
   if not @partial_char.is_empty() { fail DecodeError { offset: @offset, problem: :not_utf8 } }
   if @pending.is_empty() { return [] }
   if @codec.layout.longest_in(@pending.size) is none {
@@ -68,13 +127,45 @@ pub fn Decoder.finish(take self) -> List<u8> fails DecodeError {
   @ending() else fail DecodeError { offset: @pending_offset, problem: :impossible_block }
 }
 
-fn Decoder.read(edit self, text: [u8]) -> List<u8> fails DecodeError {
+fn Reader.read(edit self, text: [u8]) -> List<u8> fails DecodeError {
+  proved require @is_waiting()
+
+  spec codec = old @codec
+  spec start = (old self).progress()
+
+  claim if fails error {
+    every later: List<u8> { codec.first_error(start, text + later) == error.refusal() }
+  }
+
+  claim if succeeds {
+    @is_waiting() and is_whole(codec.layout.value, result) and every later: List<u8> {
+      codec.first_error(start, text + later)
+          == codec.first_error(@progress(), @partial_char + later)
+        and start.pending + codec.alphabet.digits_in(text + later)
+          == input_digits(codec.layout.value, result)
+            + @pending
+            + codec.alphabet.digits_in(@partial_char + later)
+    }
+  }
+
   var bytes = List<u8>(), rest = text
   loop {
     decreases rest.size
+    invariant @has_no_block(), is_whole(codec.layout.value, bytes)
+    invariant every later: List<u8> {
+      codec.first_error(start, text + later) == codec.first_error(@progress(), rest + later)
+    }
 
-    piece = rest.first_items(piece_size).trim_partial_char()
+    invariant every later: List<u8> {
+      start.pending + codec.alphabet.digits_in(text + later)
+        == input_digits(codec.layout.value, bytes)
+          + @pending
+          + codec.alphabet.digits_in(rest + later)
+    }
+
+    piece = next_piece(rest)
     if piece.is_empty() { break }
+    proof piece_comes_first(codec, @progress(), rest, piece)
     @read_piece(piece, edit bytes)
     rest = rest[piece.size..]
   }
@@ -83,15 +174,45 @@ fn Decoder.read(edit self, text: [u8]) -> List<u8> fails DecodeError {
   bytes
 }
 
+// Returns the start of the text, without cutting a character in two.
+fn next_piece(text: [u8]) -> [u8] {
+  claim result.size <= text.size, result == text[..result.size]
+  claim every later: List<u8> { is_cut_cleanly(result, text[result.size..] + later) }
+  claim if result.is_empty() { is_partial_char(text) }
+
+  text.first_items(piece_size).trim_partial_char()
+}
+
 // The blocks before a bad character are checked first, so that the earliest error is reported.
-fn Decoder.read_piece(edit self, piece: [u8], edit bytes: List<u8>) fails DecodeError {
+fn Reader.read_piece(edit self, piece: [u8], edit bytes: List<u8>) fails DecodeError {
+  proved require is_whole(@codec.layout.value, bytes)
+
+  spec codec = old @codec
+  spec size = codec.alphabet.readable_size(piece)
+  spec stop = codec.advanced((old self).progress(), piece[..size])
+
+  claim if fails error { codec.visible_error(stop, piece[size..]) == error.refusal() }
+  claim if succeeds {
+    size == piece.size
+      and @progress() == stop
+      and @has_no_block()
+      and is_whole(codec.layout.value, bytes)
+      and input_digits(codec.layout.value, bytes) + @pending
+        == input_digits(codec.layout.value, old bytes)
+          + old @pending
+          + codec.alphabet.digits_in(piece)
+  }
+
   scanned = @codec.alphabet.scan(piece, edit @pending)
   @convert_blocks(edit bytes)
+  prove @pending == stop.pending
   if not @pending.is_empty()
       and @codec.alphabet.find_last_symbols(piece[..scanned], @pending.size) is some(at) {
+    proof places_shift(codec.alphabet.value, piece[..scanned], 0, @offset)
     @pending_offset = @offset + at
   }
 
+  prove if not @pending.is_empty() { @pending_offset == stop.pending_offset }
   if @has_impossible_block() {
     fail DecodeError { offset: @pending_offset, problem: :impossible_block }
   }
@@ -106,23 +227,41 @@ fn Decoder.read_piece(edit self, piece: [u8], edit bytes: List<u8>) fails Decode
 
 // Converts the pending digits, up to the first block that's incomplete or whose number is too
 // large.
-fn Decoder.convert_blocks(edit self, edit bytes: List<u8>) {
+fn Reader.convert_blocks(edit self, edit bytes: List<u8>) {
+  proved require is_whole(@codec.layout.value, bytes)
+
+  spec layout = (old @codec).layout.value
+
+  claim @pending == leftover(layout, old @pending), is_whole(layout, bytes)
+  claim input_digits(layout, bytes) + @pending == input_digits(layout, old bytes) + old @pending
+
   shape = @codec.shape()
   count = @pending.size / shape.digits
   start = bytes.size
   bytes.grow_by(count * shape.bytes, 0)
   converted = @codec.base.to_bytes(shape, @pending[..count * shape.digits], edit bytes[start..])
+  proof blocks_were_read(layout, shape, bytes[start..], @pending, converted)
+  spec blocks = bytes[start..][..converted * shape.bytes]
   bytes.truncate(start + converted * shape.bytes)
+  prove bytes == old bytes + blocks
+  proof input_join(layout, old bytes, blocks)
   @pending.remove_range(0, converted * shape.digits)
 }
 
 // Above 256 symbols an ending can be as wide as a block, so a block that didn't convert may still
 // be valid, as long as no symbol follows it.
-fn Decoder.has_impossible_block(self) -> Bool {
+fn Reader.has_impossible_block(self) -> Bool {
+  claim result == is_impossible(@codec.layout.value, @pending)
+
   width = @codec.block_symbols()
   @pending.size > width or (@pending.size == width and @ending() is none)
 }
 
-fn Decoder.ending(self) -> List<u8>? {
+fn Reader.ending(self) -> List<u8>? {
+  proved require @pending.size >= 1
+
+  claim (result is not none) == spells_ending(@codec.layout.value, @pending)
+  claim if result is some(bytes) { input_digits(@codec.layout.value, bytes) == @pending }
+
   endings.read(@codec.layout.value, @codec.base.value, @pending)
 }

@@ -1,5 +1,25 @@
 part of anybase
 
+spec fn Reader.progress(self) -> Progress {
+  Progress {
+    offset: @offset,
+    pending: @pending,
+    pending_offset: if @pending.is_empty() { 0 } else { @pending_offset },
+  }
+}
+
+// The pending digits can be neither converted nor refused until more is known.
+spec fn Reader.has_no_block(self) -> Bool {
+  not starts_with_block(@codec.layout.value, @pending)
+    and not is_impossible(@codec.layout.value, @pending)
+}
+
+spec fn Reader.is_waiting(self) -> Bool { @has_no_block() and is_partial_char(@partial_char) }
+
+spec fn is_partial_char(text: [u8]) -> Bool {
+  text.size == 0 or (text.size <= 3 and not utf8_whole(text, 0))
+}
+
 proof fn progress_join(codec: Codec, start: Progress, a: [u8], b: [u8]) {
   require codec.alphabet.is_readable(a)
 
@@ -58,5 +78,35 @@ proof fn error_is_final(codec: Codec, start: Progress, piece: [u8], later: [u8])
     prove problem_with(unread) == problem_with(piece[size..])
     prove codec.advanced(stop, []) == stop
     prove codec.first_error(stop, unread) == seen
+  }
+}
+
+// What a text's first piece says about the whole text, however that goes on.
+proof fn piece_comes_first(codec: Codec, start: Progress, text: [u8], piece: [u8]) {
+  require piece.size <= text.size, piece == text[..piece.size]
+  require every later: List<u8> { is_cut_cleanly(piece, text[piece.size..] + later) }
+
+  spec rest = text[piece.size..]
+  spec size = codec.alphabet.readable_size(piece)
+  spec stop = codec.advanced(start, piece[..size])
+  spec seen = codec.visible_error(stop, piece[size..])
+
+  claim every later: List<u8> {
+    if seen is not none { codec.first_error(start, text + later) == seen }
+  } by {
+    prove text + later == piece + (rest + later)
+    error_is_final(codec, start, piece, rest + later)
+  }
+
+  claim every later: List<u8> {
+    if size == piece.size {
+      codec.first_error(start, text + later) == codec.first_error(stop, rest + later)
+        and codec.alphabet.digits_in(text + later)
+          == codec.alphabet.digits_in(piece) + codec.alphabet.digits_in(rest + later)
+    }
+  } by {
+    prove text + later == piece + (rest + later) and piece[..size] == piece
+    error_is_later(codec, start, piece, rest + later)
+    digits_join(codec.alphabet.value, piece, rest + later, 0)
   }
 }

@@ -20,6 +20,17 @@ pub spec fn Encoder.text_after(self, later: [u8]) -> [u8] {
   @codec.laid_out(input_digits(@codec.layout.value, @pending + later), @column)
 }
 
+// What's first wrong with a decoder's text, if `later` is the rest of it.
+pub spec fn Decoder.error_after(self, later: [u8]) -> Refusal? {
+  if @error is some(error) { return error.refusal() }
+  @reader.codec.first_error(@reader.progress(), @reader.partial_char + later)
+}
+
+// The digits of all that a decoder has yet to return, if `later` is the rest of its text.
+pub spec fn Decoder.digits_after(self, later: [u8]) -> [Int] {
+  @reader.pending + @reader.codec.alphabet.digits_in(@reader.partial_char + later)
+}
+
 // The text for some digits, on a line that already has `column` symbols.
 internal spec fn Codec.laid_out(self, digits: [Int], column: Int) -> [u8] {
   decreases digits.size

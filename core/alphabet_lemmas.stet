@@ -155,3 +155,13 @@ proof fn places_of_suffix(alphabet: Alphabet, text: [u8], offset: Int, at: Int) 
     places_of_suffix(alphabet, text[1..], offset + 1, at - 1)
   }
 }
+
+pub proof fn places_shift(alphabet: Alphabet, text: [u8], from: Int, to: Int) {
+  decreases text.size
+
+  claim every i, place in alphabet.places_in(text, from) {
+    alphabet.places_in(text, to)[i] == place - from + to
+  }
+
+  if text.size > 0 { places_shift(alphabet, text[1..], from + 1, to + 1) }
+}

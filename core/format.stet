@@ -310,3 +310,34 @@ pub proof fn leftover_grows_or_goes(layout: Layout, left: [Int], more: [Int]) {
   width = layout.block_symbols()
   if left.size >= width { prove (left + more)[..width] == left[..width] }
 }
+
+// What `Base` claims of reading blocks leaves just the leftover digits.
+pub proof fn blocks_were_read(
+  layout: Layout,
+  shape: Shape,
+  bytes: [u8],
+  digits: [Digit],
+  count: Int,
+) {
+  spec room = digits.size / shape.digits
+
+  require shape.bytes == layout.block_bytes(), shape.digits == layout.block_symbols()
+  require 0 <= count <= room, bytes.size == room * shape.bytes
+  require shape.was_read(layout.radix, bytes, digits[..room * shape.digits], count)
+
+  spec blocks = bytes[..count * shape.bytes]
+  spec left = digits[count * shape.digits..]
+
+  claim is_whole(layout, blocks), digits == input_digits(layout, blocks) + left
+  claim leftover(layout, digits) == left
+
+  agreeing_blocks(layout, shape, bytes, digits[..room * shape.digits], count)
+  prove digits == input_digits(layout, blocks) + left
+  blocks_are_not_left(layout, blocks, left)
+  prove bytes.size / shape.bytes == room
+  if count < room {
+    prove block_of(digits[..room * shape.digits], shape.digits, count) == left[..shape.digits]
+  }
+
+  prove not starts_with_block(layout, left)
+}
