@@ -3,16 +3,17 @@
 
 pub module
 
-part encoder, decoder, lengths, definitions, encoder_lemmas, decoder_lemmas
+part encoder, decoder, lengths, definitions, encoder_lemmas, decoder_lemmas, format_lemmas
 
 import ./core/alphabet {
   Alphabet, digits_join, places_shift, readable_join, readable_prefix, spelled_join,
+  separators_are_skipped, symbol_is_read,
 }
 import ./core/base { Base, Shape }
 import ./core/endings
 import ./core/format {
   agreeing_blocks, blocks_have_room, blocks_were_read, input_digits, input_join, is_whole,
-  blocks_are_not_left, is_impossible, leftover, leftover_grows_or_goes, leftover_join,
+  ending_is_left, inputs_differ, is_impossible, leftover, leftover_grows_or_goes, leftover_join,
   spells_ending, starts_with_block,
 }
 import ./core/group { Digit }
@@ -49,6 +50,7 @@ pub type Codec {
   lines: Frozen<Lines>?,
 }
   claim @layout.radix == @alphabet.symbols.size, @base.radix == @layout.radix
+  claim if @lines is some(lines) { @alphabet.is_skipped(lines.separator) }
 
 data Lines { width: Positive, separator: Text }
 
@@ -61,6 +63,12 @@ pub fn Codec.new(symbols: Str, options: Options = Options {}) -> Codec fails Alp
   var chars = symbols.char_list()
   if options.sortable { chars.sort() }
   chosen = Alphabet(chars, separators.char_list())
+  proof if lines is some(breaks) {
+    utf8_chars_join(options.ignored, breaks.separator)
+    prove every code in utf8_chars(separators) { chosen.is_separator(code) }
+    separators_are_skipped(chosen, breaks.separator)
+  }
+
   Codec {
     layout: Frozen.of(Layout(chosen.radix(), options.max_block_bytes)),
     base: Frozen.of(Base(chosen.radix())),

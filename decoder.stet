@@ -23,11 +23,14 @@ DecodeError is Shown {
 
 // Decodes a whole text, which may be a Text or its UTF-8.
 pub fn Codec.decode(self, text: [u8]) -> List<u8> fails DecodeError {
-  claim if succeeds {
-    @error_in(text) is none and @alphabet.digits_in(text) == input_digits(@layout.value, result)
-  }
-
+  claim if succeeds { @reads_as(text, result) and @error_in(text) is none }
   claim if fails error { @error_in(text) == error.refusal() }
+  claim every input: List<u8> {
+    if @reads_as(text, input) { succeeds and result == input }
+  } by {
+    real_text_is_accepted(self, text, input)
+    if succeeds { inputs_differ(@layout.value, result, input) }
+  }
 
   var decoder = @decoder()
   var bytes = decoder.push(text)

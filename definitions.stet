@@ -7,6 +7,11 @@ pub spec fn Codec.text_for(self, bytes: [u8]) -> [u8] {
   @laid_out(input_digits(@layout.value, bytes), 0)
 }
 
+// The text has nothing but symbols and separators, and its symbols are those for this input.
+pub spec fn Codec.reads_as(self, text: [u8], bytes: [u8]) -> Bool {
+  @alphabet.is_readable(text) and @alphabet.digits_in(text) == input_digits(@layout.value, bytes)
+}
+
 // What's first wrong with a text, or none if nothing is.
 pub spec fn Codec.error_in(self, text: [u8]) -> Refusal? { @first_error(Progress {}, text) }
 
@@ -54,6 +59,8 @@ internal spec data Progress { offset: Int = 0, pending: List<Int> = [], pending_
 // The first error in the text that follows `start`.
 internal spec fn Codec.first_error(self, start: Progress, text: [u8]) -> Refusal? {
   opaque
+
+  claim if result is none { @alphabet.is_readable(text) }
 
   size = @alphabet.readable_size(text)
   stop = @advanced(start, text[..size])

@@ -3,6 +3,7 @@ part of anybase
 // Encodes all of the input at once.
 pub fn Codec.encode(self, bytes: [u8]) -> Text {
   claim result == @text_for(bytes)
+  claim @reads_as(result, bytes) by { lines_are_read(self, input_digits(@layout.value, bytes), 0) }
 
   var encoder = @encoder()
   text = encoder.push(bytes)

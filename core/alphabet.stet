@@ -364,6 +364,15 @@ pub spec fn Alphabet.readable_size(self, text: [u8]) -> Int {
 
 pub spec fn Alphabet.is_readable(self, text: [u8]) -> Bool { @readable_size(text) == text.size }
 
+pub spec fn Alphabet.is_separator(self, code: Int) -> Bool {
+  @separators.any(char => Int(char) == code)
+}
+
+// Decoding passes over all of this text.
+pub spec fn Alphabet.is_skipped(self, text: [u8]) -> Bool {
+  @is_readable(text) and @digits_in(text).size == 0
+}
+
 // The digit of each symbol in the text.
 pub spec fn Alphabet.digits_in(self, text: [u8]) -> [Int] {
   claim result.size <= text.size, are_digits(@symbols.size, result)

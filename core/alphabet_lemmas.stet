@@ -165,3 +165,36 @@ pub proof fn places_shift(alphabet: Alphabet, text: [u8], from: Int, to: Int) {
 
   if text.size > 0 { places_shift(alphabet, text[1..], from + 1, to + 1) }
 }
+
+pub proof fn symbol_is_read(alphabet: Alphabet, digit: Int) {
+  require 0 <= digit < alphabet.symbols.size
+
+  spec text = alphabet.symbol_for(digit)
+
+  claim alphabet.is_readable(text), alphabet.digits_in(text) == [digit]
+
+  code = Int(alphabet.symbols[digit])
+  utf8_one(code)
+  prove utf8_whole(text, 0) and utf8_point(text, 0) == code and utf8_width(text[0]) == text.size
+  prove meaning_of(alphabet.symbols, alphabet.separators, code) == digit
+  one_char_is_read(alphabet, text, text.size)
+}
+
+pub proof fn separators_are_skipped(alphabet: Alphabet, text: [u8]) {
+  decreases text.size
+  require is_utf8(text), every code in utf8_chars(text) { alphabet.is_separator(code) }
+
+  claim alphabet.is_skipped(text)
+
+  if text.size > 0 {
+    utf8_rest(text)
+    width = utf8_width(text[0])
+    prove utf8_chars(text) == [utf8_point(text, 0)] + utf8_chars(text[width..])
+    prove alphabet.is_separator(utf8_point(text, 0))
+    prove alphabet.first_meaning(text) == separator
+    separators_are_skipped(alphabet, text[width..])
+    one_char_is_read(alphabet, text, width)
+    digits_join(alphabet, text[..width], text[width..], 0)
+    prove text == text[..width] + text[width..]
+  }
+}

@@ -341,3 +341,78 @@ pub proof fn blocks_were_read(
 
   prove not starts_with_block(layout, left)
 }
+
+// No two inputs have the same digits.
+pub proof fn inputs_differ(layout: Layout, a: [u8], b: [u8]) {
+  decreases a.size
+  require input_digits(layout, a) == input_digits(layout, b)
+
+  claim a == b
+
+  size = layout.block_bytes()
+  width = layout.block_symbols()
+  if a.size > 0 {
+    first_block_is_seen(layout, a)
+    first_block_is_seen(layout, b)
+    if a.size >= size {
+      blocks_differ(layout, a[..size], b[..size])
+      inputs_differ(layout, a[size..], b[size..])
+      prove a == a[..size] + a[size..] and b == b[..size] + b[size..]
+    } else if a.size <= b.size {
+      blocks_differ(layout, a, b)
+    } else {
+      blocks_differ(layout, b, a)
+    }
+  }
+}
+
+// An ending is never mistaken for a whole block, even if it's as wide as one.
+proof fn first_block_is_seen(layout: Layout, bytes: [u8]) {
+  require bytes.size >= 1
+
+  spec digits = input_digits(layout, bytes)
+  spec size = layout.block_bytes()
+  spec width = layout.block_symbols()
+
+  claim starts_with_block(layout, digits) == (bytes.size >= size)
+  claim if bytes.size >= size {
+    digits[..width] == block_digits(layout, bytes[..size])
+      and digits[width..] == input_digits(layout, bytes[size..])
+  } else {
+    digits == block_digits(layout, bytes) and digits.size <= width
+  }
+
+  if bytes.size >= size {
+    prove digits[..width] == block_digits(layout, bytes[..size])
+    block_has_number(layout, bytes[..size])
+    value_is_bounded(256, bytes[..size])
+  } else {
+    prove digits == block_digits(layout, bytes)
+    widths_rise(layout.radix, bytes.size, size)
+    if digits.size == width {
+      if layout.is_bit_packed() { packed_widths_differ(layout, bytes.size, size) }
+      prove longest_like(layout, bytes.size) == size
+      block_has_number(layout, bytes)
+      value_is_bounded(256, bytes)
+      prove block_number(layout, bytes) >= Int(256).power(size) and digits[..width] == digits
+    }
+  }
+}
+
+// After an input's whole blocks, there's nothing or an ending.
+pub proof fn ending_is_left(layout: Layout, bytes: [u8]) {
+  decreases bytes.size
+
+  spec left = leftover(layout, input_digits(layout, bytes))
+
+  claim left.size == 0 or (spells_ending(layout, left) and left.size <= layout.block_symbols())
+
+  if bytes.size > 0 {
+    first_block_is_seen(layout, bytes)
+    if bytes.size >= layout.block_bytes() {
+      ending_is_left(layout, bytes[layout.block_bytes()..])
+    } else {
+      prove is_ending(layout, bytes) and block_digits(layout, bytes) == left
+    }
+  }
+}
