@@ -20,6 +20,21 @@ spec fn is_partial_char(text: [u8]) -> Bool {
   text.size == 0 or (text.size <= 3 and not utf8_whole(text, 0))
 }
 
+// The decoder has returned `bytes` for the part of `text` that comes before `rest`.
+internal spec fn Decoder.has_given(
+  self,
+  codec: Codec,
+  text: [u8],
+  bytes: [u8],
+  rest: [u8],
+) -> Bool {
+  identical(@reader.codec, codec)
+    and is_whole(codec.format(), bytes)
+    and codec.alphabet.digits_in(text) == input_digits(codec.format(), bytes) + @digits_after(rest)
+}
+
+internal spec fn Codec.format(self) -> Layout { @layout.value }
+
 proof fn progress_join(codec: Codec, start: Progress, a: [u8], b: [u8]) {
   require codec.alphabet.is_readable(a)
 

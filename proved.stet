@@ -1,11 +1,67 @@
 // The package's promises that take more than one call, proved of the calls that a user makes. This
 // file has no "pub module" line, so users can't import it.
 
-import ./anybase { Codec }
+import ./anybase { Codec, DecodeError }
+import ./core/format { input_join }
 
 // All bytes come back exactly, in any alphabet and with any options.
 pub fn bytes_come_back(codec: Codec, bytes: [u8]) -> Bool {
   claim succeeds and result
 
   codec.decode(codec.encode(bytes)) == bytes
+}
+
+// However the input is cut into chunks, an encoder gives the text that `encode` does.
+pub fn chunks_encode_alike(codec: Codec, bytes: [u8], sizes: [Size]) -> Bool {
+  claim result
+
+  var encoder = codec.encoder(), text = "", rest = bytes
+  for size in sizes {
+    invariant text + encoder.text_after(rest) == codec.text_for(bytes)
+
+    chunk = rest.first_items(size)
+    prove rest == chunk + rest[chunk.size..]
+    text.add(encoder.push(chunk))
+    rest = rest[chunk.size..]
+  }
+
+  // The sizes may not have used up the input.
+  if not rest.is_empty() { return true }
+  text + encoder.finish() == codec.encode(bytes)
+}
+
+// However the text is cut into chunks, a decoder gives the bytes or the error that `decode` does.
+pub fn chunks_decode_alike(codec: Codec, text: [u8], sizes: [Size]) -> Bool {
+  claim succeeds and result
+
+  streamed = decode_in_chunks(codec, text, sizes) catch error {
+    _ = codec.decode(text) catch whole_error { return whole_error == error }
+    return false
+  }
+
+  streamed is none or streamed == codec.decode(text)
+}
+
+// Returns none if the sizes don't use up the text.
+fn decode_in_chunks(codec: Codec, text: [u8], sizes: [Size]) -> List<u8>? fails DecodeError {
+  claim if succeeds and result is some(bytes) { codec.reads_as(text, bytes) }
+  claim if fails error { codec.error_in(text) == error.refusal() }
+
+  var decoder = codec.decoder(), bytes = List<u8>(), rest = text
+  for size in sizes {
+    invariant decoder.error_after(rest) == codec.error_in(text)
+    invariant decoder.has_given(codec, text, bytes, rest)
+
+    chunk = rest.first_items(size)
+    prove rest == chunk + rest[chunk.size..]
+    blocks = decoder.push(chunk)
+    proof input_join(codec.format(), bytes, blocks)
+    bytes.append(blocks)
+    rest = rest[chunk.size..]
+  }
+
+  if not rest.is_empty() { return none }
+  ending = decoder.finish()
+  proof input_join(codec.format(), bytes, ending)
+  bytes + ending
 }
