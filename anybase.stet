@@ -7,14 +7,14 @@ part encoder, decoder, lengths, definitions, encoder_lemmas, decoder_lemmas, for
 
 import ./core/alphabet {
   Alphabet, digits_join, places_shift, readable_join, readable_prefix, spelled_join,
-  separators_are_skipped, symbol_is_read,
+  digits_are_symbols, symbols_keep_order, separators_are_skipped, symbol_is_read,
 }
 import ./core/base { Base, Shape }
 import ./core/endings
 import ./core/format {
   agreeing_blocks, blocks_have_room, blocks_were_read, input_digits, input_join, is_whole,
-  ending_is_left, inputs_differ, is_impossible, leftover, leftover_grows_or_goes, leftover_join,
-  spells_ending, starts_with_block,
+  ending_is_left, digits_keep_order, input_has_width, inputs_differ, is_impossible, leftover,
+  leftover_grows_or_goes, leftover_join, spells_ending, starts_with_block,
 }
 import ./core/group { Digit }
 import ./core/layout { Layout }
@@ -81,7 +81,11 @@ pub fn Codec.new(symbols: Str, options: Options = Options {}) -> Codec fails Alp
 pub fn Codec.symbols(self) -> Text { Text.from_chars(@alphabet.symbols) }
 
 // Whether inputs of equal length sort like their texts, compared by bytes or by character codes.
-pub fn Codec.keeps_order(self) -> Bool { @alphabet.symbols.is_sorted() }
+pub fn Codec.keeps_order(self) -> Bool {
+  claim result == @alphabet.is_ascending()
+
+  @alphabet.symbols.is_sorted()
+}
 
 // The number of bytes in a whole block.
 pub fn Codec.block_bytes(self) -> Size { @layout.block_bytes() }

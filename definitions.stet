@@ -12,6 +12,11 @@ pub spec fn Codec.reads_as(self, text: [u8], bytes: [u8]) -> Bool {
   @alphabet.is_readable(text) and @alphabet.digits_in(text) == input_digits(@layout.value, bytes)
 }
 
+// The codes of the characters that decoding doesn't skip.
+pub spec fn Codec.without_separators(self, text: [u8]) -> [Int] {
+  utf8_chars(text).filter(code => not @alphabet.is_separator(code))
+}
+
 // What's first wrong with a text, or none if nothing is.
 pub spec fn Codec.error_in(self, text: [u8]) -> Refusal? { @first_error(Progress {}, text) }
 

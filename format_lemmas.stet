@@ -33,3 +33,60 @@ proof fn real_text_is_accepted(codec: Codec, text: [u8], bytes: [u8]) {
   prove codec.advanced(Progress {}, text).pending
     == leftover(codec.layout.value, input_digits(codec.layout.value, bytes))
 }
+
+internal proof fn same_input_same_symbols(codec: Codec, a: [u8], b: [u8], bytes: [u8]) {
+  require codec.reads_as(a, bytes), codec.reads_as(b, bytes)
+
+  claim is_utf8(a), codec.without_separators(a) == codec.without_separators(b)
+
+  digits_are_symbols(codec.alphabet.value, a)
+  digits_are_symbols(codec.alphabet.value, b)
+}
+
+internal proof fn order_is_kept(codec: Codec, a: [u8], b: [u8]) {
+  require codec.keeps_order(), a.size == b.size
+
+  claim codec.text_for(a).less(codec.text_for(b)) == a.less(b)
+
+  layout = codec.layout.value
+  input_has_width(layout, a)
+  input_has_width(layout, b)
+  if a.less(b) {
+    digits_keep_order(layout, a, b)
+    lines_keep_order(codec, input_digits(layout, a), input_digits(layout, b), 0)
+  } else if b.less(a) {
+    digits_keep_order(layout, b, a)
+    lines_keep_order(codec, input_digits(layout, b), input_digits(layout, a), 0)
+  }
+}
+
+// Both texts have their breaks in the same places, so the first symbol that differs decides.
+proof fn lines_keep_order(codec: Codec, a: [Int], b: [Int], column: Int) {
+  decreases a.size
+  require codec.alphabet.is_ascending(), a.size == b.size, a < b
+  require are_digits(codec.layout.radix, a), are_digits(codec.layout.radix, b)
+
+  claim codec.laid_out(a, column).less(codec.laid_out(b, column))
+
+  alphabet = codec.alphabet.value
+  after_a = codec.laid_out(a[1..], codec.next_column(column))
+  after_b = codec.laid_out(b[1..], codec.next_column(column))
+  if a[0] == b[0] {
+    lines_keep_order(codec, a[1..], b[1..], codec.next_column(column))
+    prefix_keeps_order(alphabet.symbol_for(a[0]), after_a, after_b)
+  } else {
+    symbols_keep_order(alphabet, a[0], b[0], after_a, after_b)
+  }
+
+  prefix_keeps_order(
+    codec.break_at(column),
+    alphabet.symbol_for(a[0]) + after_a,
+    alphabet.symbol_for(b[0]) + after_b,
+  )
+}
+
+proof fn prefix_keeps_order(prefix: [u8], a: [u8], b: [u8]) {
+  claim (prefix + a).less(prefix + b) == a.less(b)
+
+  less_past(prefix + a, prefix + b, prefix.size)
+}

@@ -1,7 +1,7 @@
 // The package's promises that take more than one call, proved of the calls that a user makes. This
 // file has no "pub module" line, so users can't import it.
 
-import ./anybase { Codec, DecodeError }
+import ./anybase { Codec, DecodeError, order_is_kept, same_input_same_symbols }
 import ./core/format { input_join }
 
 // All bytes come back exactly, in any alphabet and with any options.
@@ -9,6 +9,26 @@ pub fn bytes_come_back(codec: Codec, bytes: [u8]) -> Bool {
   claim succeeds and result
 
   codec.decode(codec.encode(bytes)) == bytes
+}
+
+// A text is accepted only if it's what `encode` gives, apart from its separators.
+pub fn accepted_text_is_real(codec: Codec, text: [u8]) -> ProofOnly<Bool> {
+  claim result
+
+  bytes = codec.decode(text) catch _ { return proof_only(true) }
+  again = codec.encode(bytes)
+  proof same_input_same_symbols(codec, text, again, bytes)
+  proof_only(is_utf8(text) and codec.without_separators(text) == codec.without_separators(again))
+}
+
+// With a sorted alphabet, inputs of equal length sort like their texts.
+pub fn texts_keep_order(codec: Codec, a: [u8], b: [u8]) -> Bool {
+  require codec.keeps_order(), a.size == b.size
+
+  claim result
+
+  proof order_is_kept(codec, a, b)
+  (codec.encode(a) < codec.encode(b)) == (a < b)
 }
 
 // However the input is cut into chunks, an encoder gives the text that `encode` does.

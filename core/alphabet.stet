@@ -364,6 +364,12 @@ pub spec fn Alphabet.readable_size(self, text: [u8]) -> Int {
 
 pub spec fn Alphabet.is_readable(self, text: [u8]) -> Bool { @readable_size(text) == text.size }
 
+pub spec fn Alphabet.is_ascending(self) -> Bool {
+  every high in 0..@symbols.size {
+    every low in 0..high { Int(@symbols[low]) < Int(@symbols[high]) }
+  }
+}
+
 pub spec fn Alphabet.is_separator(self, code: Int) -> Bool {
   @separators.any(char => Int(char) == code)
 }

@@ -198,3 +198,60 @@ pub proof fn separators_are_skipped(alphabet: Alphabet, text: [u8]) {
     prove text == text[..width] + text[width..]
   }
 }
+
+// Apart from its separators, a readable text is the symbols of its digits.
+pub proof fn digits_are_symbols(alphabet: Alphabet, text: [u8]) {
+  decreases text.size
+  require alphabet.is_readable(text)
+
+  claim is_utf8(text)
+  claim utf8_chars(text).filter(code => not alphabet.is_separator(code))
+    == alphabet.digits_in(text).map(digit => alphabet.code_for(digit))
+
+  if text.size > 0 {
+    width = utf8_width(text[0])
+    code = utf8_point(text, 0)
+    meaning = alphabet.first_meaning(text)
+    digits_are_symbols(alphabet, text[width..])
+    one_char_is_read(alphabet, text, width)
+    digits_join(alphabet, text[..width], text[width..], 0)
+    prove text == text[..width] + text[width..]
+    prove is_utf8(text[..width])
+    utf8_join(text[..width], text[width..])
+    prove utf8_chars(text) == [code] + utf8_chars(text[width..])
+    prove alphabet.is_separator(code) == (meaning == separator)
+    prove meaning == separator or alphabet.code_for(meaning) == code
+  }
+}
+
+pub spec fn Alphabet.code_for(self, digit: Int) -> Int {
+  if 0 <= digit < @symbols.size { Int(@symbols[digit]) } else { 0 }
+}
+
+// UTF-8 sorts as its codes do, whatever comes after the characters.
+pub proof fn symbols_keep_order(alphabet: Alphabet, low: Int, high: Int, a: [u8], b: [u8]) {
+  require alphabet.is_ascending(), 0 <= low < high < alphabet.symbols.size
+
+  claim (alphabet.symbol_for(low) + a).less(alphabet.symbol_for(high) + b)
+
+  codes_keep_order(Int(alphabet.symbols[low]), Int(alphabet.symbols[high]), a, b)
+}
+
+proof fn codes_keep_order(low: Int, high: Int, a: [u8], b: [u8]) {
+  require 0 <= low < high < 0x11_0000
+
+  spec x = utf8_of(low) + a
+  spec y = utf8_of(high) + b
+
+  claim x.less(y)
+
+  if x[0] != y[0] {
+    less_past(x, y, 0)
+  } else if x[1] != y[1] {
+    less_past(x, y, 1)
+  } else if x[2] != y[2] {
+    less_past(x, y, 2)
+  } else {
+    less_past(x, y, 3)
+  }
+}

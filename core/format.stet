@@ -7,7 +7,8 @@ import ./layout {
   Layout, inputs_between, packed_has_few_symbols, shared_width_has_room, widths_rise,
 }
 import ./numerals {
-  are_digits, numeral, numeral_has_value, same_value_same_digits, value, value_is_bounded,
+  are_digits, numeral, numeral_has_value, same_value_same_digits, value, value_is_big_endian,
+  value_is_bounded, value_keeps_order, first_rows_decide,
 }
 
 // The digits of each whole block in turn, and then those of the ending.
@@ -415,4 +416,54 @@ pub proof fn ending_is_left(layout: Layout, bytes: [u8]) {
       prove is_ending(layout, bytes) and block_digits(layout, bytes) == left
     }
   }
+}
+
+pub proof fn input_has_width(layout: Layout, bytes: [u8]) {
+  decreases bytes.size
+
+  claim input_digits(layout, bytes).size == layout.text_width(bytes.size)
+
+  size = layout.block_bytes()
+  if bytes.size >= size {
+    input_has_width(layout, bytes[size..])
+    prove bytes.size / size == (bytes.size - size) / size + 1
+      and bytes.size % size == (bytes.size - size) % size
+  }
+}
+
+pub proof fn digits_keep_order(layout: Layout, a: [u8], b: [u8]) {
+  decreases a.size
+  require a.size == b.size, a.less(b)
+
+  claim input_digits(layout, a) < input_digits(layout, b)
+
+  size = min(a.size, layout.block_bytes())
+  first_rows_decide(
+    block_digits(layout, a[..size]),
+    input_digits(layout, a[size..]),
+    block_digits(layout, b[..size]),
+    input_digits(layout, b[size..]),
+  )
+  if a[..size] == b[..size] {
+    less_past(a, b, size)
+    digits_keep_order(layout, a[size..], b[size..])
+  } else {
+    less_before(a, b, size)
+    block_keeps_order(layout, a[..size], b[..size])
+  }
+}
+
+proof fn block_keeps_order(layout: Layout, a: [u8], b: [u8]) {
+  require 1 <= a.size <= layout.block_bytes(), a.size == b.size, a.less(b)
+
+  claim block_digits(layout, a) < block_digits(layout, b)
+
+  big_endian_order(a, b)
+  value_is_big_endian(a)
+  value_is_big_endian(b)
+  if layout.is_bit_packed() { spare_bits_fill_the_width(layout, a.size) }
+  prove block_number(layout, a) < block_number(layout, b)
+  block_has_number(layout, a)
+  block_has_number(layout, b)
+  value_keeps_order(layout.radix, block_digits(layout, a), block_digits(layout, b))
 }
