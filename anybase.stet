@@ -3,7 +3,14 @@
 
 pub module
 
-part encoder, decoder, lengths, definitions, encoder_lemmas, decoder_lemmas, format_lemmas
+part encoder
+part decoder
+part lengths
+part definitions
+part encoder_lemmas
+part decoder_lemmas
+part format_lemmas
+part lengths_lemmas
 
 import ./core/alphabet {
   Alphabet, digits_join, places_shift, readable_join, readable_prefix, spelled_join,

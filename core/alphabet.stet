@@ -133,7 +133,7 @@ pub fn Alphabet.radix(self) -> Radix { @symbols.size }
 
 // The most bytes of UTF-8 that one symbol takes.
 pub fn Alphabet.widest_symbol(self) -> Size {
-  claim every symbol in @symbols { utf8_of(Int(symbol)).size <= result }
+  claim result <= 4, @has_sizes(1, result)
   claim any symbol in @symbols { utf8_of(Int(symbol)).size == result }
 
   (@symbols.max() else never).utf8_size()
@@ -368,6 +368,11 @@ pub spec fn Alphabet.is_ascending(self) -> Bool {
   every high in 0..@symbols.size {
     every low in 0..high { Int(@symbols[low]) < Int(@symbols[high]) }
   }
+}
+
+// Each symbol takes between these numbers of bytes.
+pub spec fn Alphabet.has_sizes(self, least: Int, most: Int) -> Bool {
+  every symbol in @symbols { least <= utf8_of(Int(symbol)).size <= most }
 }
 
 pub spec fn Alphabet.is_separator(self, code: Int) -> Bool {
