@@ -13,8 +13,9 @@ part format_lemmas
 part lengths_lemmas
 
 import ./core/alphabet {
-  Alphabet, digits_join, places_shift, readable_join, readable_prefix, spelled_join,
-  digits_are_symbols, symbols_keep_order, separators_are_skipped, symbol_is_read,
+  Alphabet, is_usable, usable_in_any_order, digits_join, places_shift, readable_join,
+  readable_prefix, spelled_join, digits_are_symbols, symbols_keep_order, separators_are_skipped,
+  symbol_is_read,
 }
 import ./core/base { Base, Shape }
 import ./core/endings
@@ -24,7 +25,7 @@ import ./core/format {
   leftover_grows_or_goes, leftover_join, spells_ending, starts_with_block,
 }
 import ./core/group { Digit }
-import ./core/layout { Layout }
+import ./core/layout { Layout, width_for }
 import ./core/numerals { are_digits }
 
 pub type AlphabetError = alphabet.AlphabetError
@@ -63,12 +64,37 @@ data Lines { width: Positive, separator: Text }
 
 // Each character of `symbols` is one symbol, and the first stands for zero.
 pub fn Codec.new(symbols: Str, options: Options = Options {}) -> Codec fails AlphabetError {
+  spec given = symbols.char_list()
+  spec skipped = options.separators().char_list()
+
   claim terminates
+  claim succeeds == is_usable(given, skipped)
+  claim if succeeds {
+    result.alphabet.symbols == (if options.sortable { given.sorted() } else { given })
+      and result.alphabet.separators == skipped
+      and (not options.sortable or result.keeps_order())
+  }
+
+  claim if succeeds {
+    if result.lines is some(lines) {
+      options.line_width == lines.width and lines.separator == options.line_break
+    } else {
+      options.line_width is none
+    }
+  }
+
+  // The block is within the limit, and no other size within it takes fewer symbols per byte.
+  claim if succeeds {
+    result.block_bytes() <= options.max_block_bytes and every bytes in 1..=options.max_block_bytes {
+      result.block_symbols() * bytes <= width_for(result.layout.radix, bytes) * result.block_bytes()
+    }
+  }
 
   lines = options.line_width.map(width => Frozen.of(Lines { width, separator: options.line_break }))
-  separators = options.ignored + (lines?.separator else "")
+  separators = options.separators()
   var chars = symbols.char_list()
   if options.sortable { chars.sort() }
+  proof usable_in_any_order(chars, given, skipped)
   chosen = Alphabet(chars, separators.char_list())
   proof if lines is some(breaks) {
     utf8_chars_join(options.ignored, breaks.separator)
@@ -82,6 +108,10 @@ pub fn Codec.new(symbols: Str, options: Options = Options {}) -> Codec fails Alp
     alphabet: Frozen.of(chosen),
     lines,
   }
+}
+
+fn Options.separators(self) -> Text {
+  if @line_width is none { @ignored } else { @ignored + @line_break }
 }
 
 // The symbols, starting with the one that stands for zero.

@@ -8,6 +8,12 @@ proof fn few_are_distinct(symbols: [Char], codes: Int) {
   pigeonhole_in_range(symbols, symbol => Int(symbol), 0, codes)
 }
 
+pub proof fn usable_in_any_order(a: [Char], b: [Char], separators: [Char]) {
+  require is_permutation(a, b)
+
+  claim is_usable(a, separators) == is_usable(b, separators)
+}
+
 pub proof fn spelled_join(alphabet: Alphabet, a: [Int], b: [Int]) {
   claim alphabet.spelled(a + b) == alphabet.spelled(a) + alphabet.spelled(b)
 }
