@@ -3,6 +3,9 @@
 
 pub module
 
+// Text is often untrusted, so every index and sum has to be proved safe.
+must not panic
+
 part encoder
 part decoder
 part lengths

@@ -23,6 +23,8 @@ DecodeError is Shown {
 
 // Decodes a whole text, which may be a Text or its UTF-8.
 pub fn Codec.decode(self, text: [u8]) -> List<u8> fails DecodeError {
+  claim never panics
+  claim terminates
   claim if succeeds { @reads_as(text, result) and @error_in(text) is none }
   claim if fails error { @error_in(text) == error.refusal() }
   claim every input: List<u8> {
@@ -66,8 +68,13 @@ pub fn Codec.decoder(self) -> Decoder {
 
 // Returns the bytes of each block that this chunk completes. It may end inside a character.
 pub fn Decoder.push(edit self, chunk: [u8]) -> List<u8> fails DecodeError {
+  require @reader.has_room(@reader.partial_char.size + chunk.size),
+    "a text's offsets have to fit in an Int"
+
   spec layout = (old @reader).codec.layout.value
 
+  claim never panics
+  claim terminates
   claim every later: List<u8> { @error_after(later) == (old self).error_after(chunk + later) }
   claim if fails error {
     every later: List<u8> { @error_after(later) == error.refusal() }
@@ -95,6 +102,8 @@ pub fn Decoder.push(edit self, chunk: [u8]) -> List<u8> fails DecodeError {
 // Returns the bytes of the short ending, if there is one. The text isn't known to be valid until
 // this has succeeded.
 pub fn Decoder.finish(take self) -> List<u8> fails DecodeError {
+  claim never panics
+  claim terminates
   claim if fails error { @error_after([]) == error.refusal() }
   claim if succeeds {
     @error_after([]) is none
@@ -105,6 +114,8 @@ pub fn Decoder.finish(take self) -> List<u8> fails DecodeError {
   prove @reader.partial_char + [] == @reader.partial_char
   @reader.finish()
 }
+
+fn Reader.has_room(self, size: Size) -> Bool { @offset <= Int.max_value() - size }
 
 fn Reader.finish(self) -> List<u8> fails DecodeError {
   proved require @is_waiting()
@@ -131,7 +142,7 @@ fn Reader.finish(self) -> List<u8> fails DecodeError {
 }
 
 fn Reader.read(edit self, text: [u8]) -> List<u8> fails DecodeError {
-  proved require @is_waiting()
+  proved require @is_waiting(), @has_room(text.size)
 
   spec codec = old @codec
   spec start = (old self).progress()
@@ -154,7 +165,7 @@ fn Reader.read(edit self, text: [u8]) -> List<u8> fails DecodeError {
   var bytes = List<u8>(), rest = text
   loop {
     decreases rest.size
-    invariant @has_no_block(), is_whole(codec.layout.value, bytes)
+    invariant @has_room(rest.size), @has_no_block(), is_whole(codec.layout.value, bytes)
     invariant every later: List<u8> {
       codec.first_error(start, text + later) == codec.first_error(@progress(), rest + later)
     }
@@ -177,18 +188,41 @@ fn Reader.read(edit self, text: [u8]) -> List<u8> fails DecodeError {
   bytes
 }
 
-// Returns the start of the text, without cutting a character in two.
+// Returns the start of the text, without cutting a character in two. `trim_partial_char` does the
+// same, but its claims say too little for the proofs to pass in a program that imports this
+// package.
 fn next_piece(text: [u8]) -> [u8] {
   claim result.size <= text.size, result == text[..result.size]
   claim every later: List<u8> { is_cut_cleanly(result, text[result.size..] + later) }
   claim if result.is_empty() { is_partial_char(text) }
 
-  text.first_items(piece_size).trim_partial_char()
+  piece = text.first_items(piece_size)
+  for size in 1..=min(3, piece.size) {
+    if could_be_completed(piece[piece.size - size..]) { return piece[..piece.size - size] }
+  }
+
+  piece
+}
+
+// Whether more bytes could make these one character. If any can, the lowest or the highest do.
+fn could_be_completed(start: [u8]) -> Bool {
+  require 1 <= start.size <= 3
+
+  claim if result { not utf8_whole(start, 0) and start[0] >= 0xc0 }
+  claim every later: List<u8> {
+    result or utf8_whole(start + later, 0) == utf8_whole(start, 0)
+  }
+
+  start[0] >= 0xc0 and [u8(0x80), 0xbf].any(filler => {
+    var bytes = [filler; 4]
+    bytes[..start.size].copy_from(start)
+    bytes.decode_char(0) is some((_, size)) and size > start.size
+  })
 }
 
 // The blocks before a bad character are checked first, so that the earliest error is reported.
 fn Reader.read_piece(edit self, piece: [u8], edit bytes: List<u8>) fails DecodeError {
-  proved require is_whole(@codec.layout.value, bytes)
+  proved require is_whole(@codec.layout.value, bytes), @has_room(piece.size)
 
   spec codec = old @codec
   spec size = codec.alphabet.readable_size(piece)

@@ -2,6 +2,8 @@ part of anybase
 
 // Encodes all of the input at once.
 pub fn Codec.encode(self, bytes: [u8]) -> Text {
+  claim never panics
+  claim terminates
   claim result == @text_for(bytes)
   claim @reads_as(result, bytes) by { lines_are_read(self, input_digits(@layout.value, bytes), 0) }
 
@@ -27,6 +29,8 @@ pub fn Codec.encoder(self) -> Encoder {
 
 // Returns the text for each block that this chunk completes.
 pub fn Encoder.push(edit self, chunk: [u8]) -> Text {
+  claim never panics
+  claim terminates
   claim every later: List<u8> {
     (old self).text_after(chunk + later) == result + @text_after(later)
   }
@@ -73,6 +77,8 @@ pub fn Encoder.push(edit self, chunk: [u8]) -> Text {
 
 // Returns the text for the short ending, if there is one. Without it, the last bytes are lost.
 pub fn Encoder.finish(take self) -> Text {
+  claim never panics
+  claim terminates
   claim result == (old self).text_after([])
 
   var text = ""

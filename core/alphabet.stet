@@ -140,7 +140,9 @@ pub fn Alphabet.widest_symbol(self) -> Size {
 }
 
 pub fn Alphabet.spell(self, digits: [Digit], edit text: Text) {
-  claim if are_digits(@symbols.size, digits) { text == old text + @spelled(digits) }
+  proved require are_digits(@symbols.size, digits)
+
+  claim text == old text + @spelled(digits)
 
   ascii = @ascii_symbols else {
     for done, digit in digits {
@@ -155,9 +157,8 @@ pub fn Alphabet.spell(self, digits: [Digit], edit text: Text) {
   var spelled = [Ascii(0); 256], rest = digits
   while not rest.is_empty() {
     decreases rest.size
-    invariant if are_digits(@symbols.size, digits) {
-      are_digits(@symbols.size, rest) and text + @spelled(rest) == old text + @spelled(digits)
-    }
+    invariant are_digits(@symbols.size, rest)
+    invariant text + @spelled(rest) == old text + @spelled(digits)
 
     run = rest.first_items(spelled.size)
     edit part = spelled[..run.size]
@@ -167,7 +168,7 @@ pub fn Alphabet.spell(self, digits: [Digit], edit text: Text) {
       part[i] = ascii[digit]
     }
 
-    proof if are_digits(@symbols.size, digits) { ascii_is_spelled(self, run, part.as_str()) }
+    proof ascii_is_spelled(self, run, part.as_str())
     proof spelled_join(self, run, rest[run.size..])
     text.add(part.as_str())
     rest = rest[run.size..]

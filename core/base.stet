@@ -26,10 +26,10 @@ pub fn Shape.fits(self, bytes: Size, digits: Size) -> Bool {
 pub fn Base.new(radix: Radix) -> Base {
   claim result.radix == radix
 
+  // Even in binary, a group has no more than 62 digits.
   var groups: List<Group> = [Group.first(radix)]
-  while groups[groups.size - 1].wider() is some(group) {
-    decreases u64.max_value() - groups[groups.size - 1].values
-
+  for _ in 2..=62 {
+    group = groups[groups.size - 1].wider() else break
     groups.push(group)
   }
 
@@ -39,23 +39,17 @@ pub fn Base.new(radix: Radix) -> Base {
 // Fills `digits` from `bytes`. The shape needs enough digits for each block's number.
 pub fn Base.to_digits(self, shape: Shape, bytes: [u8], edit digits: [Digit]) {
   require shape.fits(bytes.size, digits.size)
+  proved require shape.has_room(@radix, bytes)
 
-  claim every block in 0..bytes.size / shape.bytes {
-    if shape.bytes_value(bytes, block) < @radix.power(shape.digits) {
-      shape.agrees(@radix, bytes, digits, block)
-    }
-  }
+  claim every block in 0..bytes.size / shape.bytes { shape.agrees(@radix, bytes, digits, block) }
 
   if @word_group(shape) is some(group) { return words_to_digits(group, shape, bytes, edit digits) }
   var limbs = List.filled(shape.bytes.ceil_div(8), u64(0))
   for block in 0..bytes.size / shape.bytes {
-    invariant every done in 0..block {
-      if shape.bytes_value(bytes, done) < @radix.power(shape.digits) {
-        shape.agrees(@radix, bytes, digits, done)
-      }
-    }
+    invariant every done in 0..block { shape.agrees(@radix, bytes, digits, done) }
 
     load_limbs(bytes.chunk(block, shape.bytes), edit limbs)
+    prove limbs_value(limbs) == shape.bytes_value(bytes, block)
     @limbs_to_digits(edit limbs, edit digits.chunk(block, shape.digits))
   }
 }
@@ -107,6 +101,7 @@ inline fn unrolled<T>(width: Size, f: fn(Size) -> T) -> T {
 
 fn words_to_digits(group: Group, shape: Shape, bytes: [u8], edit digits: [Digit]) {
   require shape.bytes <= 8, shape.fits(bytes.size, digits.size), group.width == shape.digits
+  proved require shape.has_room(group.radix, bytes)
 
   claim every block in 0..bytes.size / shape.bytes {
     shape.agrees(group.radix, bytes, digits, block)
@@ -117,6 +112,7 @@ fn words_to_digits(group: Group, shape: Shape, bytes: [u8], edit digits: [Digit]
       invariant every done in 0..block { shape.agrees(group.radix, bytes, digits, done) }
 
       word = load_word(bytes[block * shape.bytes..], shape.bytes)
+      prove word == shape.bytes_value(bytes, block)
       group.write(word, edit digits.chunk(block, width))
     }
   })
@@ -146,10 +142,9 @@ fn digits_to_words(group: Group, shape: Shape, digits: [Digit], edit bytes: [u8]
 // Divides the limbs down, and each remainder is the next group of digits from the right.
 fn Base.limbs_to_digits(self, edit limbs: [u64], edit digits: [Digit]) {
   require limbs.size >= 1, digits.size >= 1
+  proved require limbs_value(limbs) < @radix.power(digits.size)
 
-  claim if limbs_value(old limbs) < @radix.power(digits.size) {
-    are_digits(@radix, digits) and value(@radix, digits) == limbs_value(old limbs)
-  }
+  claim are_digits(@radix, digits), value(@radix, digits) == limbs_value(old limbs)
 
   widest = @groups[@groups.size - 1]
   var end = digits.size, top = 0
@@ -174,10 +169,8 @@ fn Base.limbs_to_digits(self, edit limbs: [u64], edit digits: [Digit]) {
   proof value_is_bounded(@radix, low)
   proof value_is_bounded(limb_values(), limbs[..limbs.size - 1])
   proof power_of_sum(@radix, end, digits.size - end)
-  prove if limbs_value(old limbs) < @radix.power(digits.size) {
-    limbs_value(limbs) < @groups[end - 1].values
-  }
-
+  prove limbs_value(limbs) < @groups[end - 1].values
+  prove limbs[limbs.size - 1] <= limbs_value(limbs)
   @groups[end - 1].write(limbs[limbs.size - 1], edit digits[..end])
   proof value_of_join(@radix, digits[..end], low)
 }
@@ -201,6 +194,7 @@ fn Base.digits_to_limbs(self, digits: [Digit], edit limbs: [u64]) -> Bool {
   proof leading_zeros_are_ignored(limb_values(), limbs, limbs.size - 1)
   while start < digits.size {
     decreases digits.size - start
+    invariant start <= digits.size, (digits.size - start) % widest.width == 0
     invariant if are_digits(@radix, digits) { limbs_value(limbs) == value(@radix, digits[..start]) }
 
     proof prefix_grows(@radix, digits, start, start + widest.width)
@@ -218,6 +212,10 @@ fn Base.digits_to_limbs(self, digits: [Digit], edit limbs: [u64]) -> Bool {
 
 pub spec fn Shape.bytes_value(self, bytes: [u8], block: Int) -> Int {
   value(256, block_of(bytes, @bytes, block))
+}
+
+pub spec fn Shape.has_room(self, radix: Int, bytes: [u8]) -> Bool {
+  every block in 0..bytes.size / @bytes { @bytes_value(bytes, block) < radix.power(@digits) }
 }
 
 // A block's digits are in range, and stand for the same number as its bytes.

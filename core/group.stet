@@ -22,11 +22,15 @@ pub fn Group.first(radix: Radix) -> Group { Group.of(u64(radix), 1, u64(radix)) 
 
 // The group with one more digit, or none if its values would reach 2^63.
 pub fn Group.wider(self) -> Group? {
+  proof power_grows_with_base(2, @radix, @width)
+  proof power_grows_with_exponent(2, 63, @width)
+  prove @width < 63
   values = try @values.checked_mul(@radix)
   if values < 1 << 63 { Group.of(@radix, @width + 1, values) } else { none }
 }
 
 fn Group.of(radix: u64, width: Size, values: u64) -> Group {
+  require width >= 1, values >= 2
   proved require 2 <= radix <= 0x11_0000, values == Int(radix).power(width), values < 1 << 63
 
   ones = u64.max_value()

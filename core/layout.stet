@@ -12,7 +12,9 @@ pub type BlockLimit = Int where it >= 1
 pub type Layout { pub readonly radix: Radix, pub readonly widths: List<Size> }
   where widths.size >= 2
   claim every bytes in 0..@widths.size { @widths[bytes] == width_for(@radix, bytes) }
-  claim every bytes in 1..@widths.size { 1 <= @widths[bytes] <= 8 * bytes }
+  claim every bytes in 1..@widths.size {
+    bytes <= 3 * @widths[bytes] and @widths[bytes] <= 8 * bytes
+  }
 
 pub fn Layout.new(radix: Radix, max_block_bytes: BlockLimit) -> Layout {
   claim result.radix == radix, result.block_bytes() <= max_block_bytes
@@ -28,7 +30,9 @@ pub fn Layout.new(radix: Radix, max_block_bytes: BlockLimit) -> Layout {
 
   var widths = narrowest_widths(radix, max_block_bytes)
   widths.truncate(least_wasteful(widths) + 1)
-  prove every bytes in 1..widths.size { 1 <= widths[bytes] <= 8 * bytes } by {
+  prove every bytes in 1..widths.size {
+    bytes <= 3 * widths[bytes] and widths[bytes] <= 8 * bytes
+  } by {
     width_is_bounded(radix, bytes)
   }
 
@@ -94,8 +98,11 @@ fn narrowest_widths(radix: Radix, max_bytes: BlockLimit) -> List<Size> {
     values = values.shl(8)
     used = used.add(values)
     prove values.value() == Int(256).power(shorter + 1)
-    while used.compare(texts) > 0 {
-      decreases width_for(radix, shorter + 1) - width
+
+    // Even in binary, a byte takes no more than 8 symbols.
+    proof width_is_bounded(radix, shorter + 1)
+    while width < 8 * (shorter + 1) and used.compare(texts) > 0 {
+      decreases 8 * (shorter + 1) - width
       invariant texts.value() == radix.power(width), width >= width_for(radix, shorter)
       invariant if width == width_for(radix, shorter) {
         used.value() == texts_used(radix, shorter) + values.value()
@@ -112,6 +119,7 @@ fn narrowest_widths(radix: Radix, max_bytes: BlockLimit) -> List<Size> {
     }
 
     proof fewest_digits(radix, values.value(), width)
+    proof width_is_bounded(radix, shorter)
     widths.push(width)
   }
 
@@ -204,13 +212,18 @@ pub proof fn widths_rise(radix: Radix, shorter: Int, longer: Int) {
   }
 }
 
-// No alphabet does worse than binary.
+// A symbol holds at least one bit, and less than three bytes.
 proof fn width_is_bounded(radix: Radix, bytes: Int) {
   require bytes >= 0
 
-  claim min(bytes, 1) <= width_for(radix, bytes) <= 8 * bytes
+  spec width = width_for(radix, bytes)
 
-  widths_rise(radix, 0, bytes)
+  claim bytes <= 3 * width, width <= 8 * bytes
+
+  every_input_has_room(radix, bytes)
+  power_grows_with_base(radix, 1 << 24, width)
+  power_of_power(256, 3, width)
+  power_grows_with_exponent(256, 3 * width, bytes)
   if bytes > 0 { width_is_bounded(radix, bytes - 1) }
   power_of_power(2, 8, bytes)
   power_grows_with_base(2, radix, 8 * bytes)
