@@ -16,15 +16,14 @@ part format_lemmas
 part lengths_lemmas
 
 import ./core/alphabet {
-  Alphabet, is_usable, usable_in_any_order, digits_join, places_shift, readable_join,
-  readable_prefix, spelled_join, digits_are_symbols, symbols_keep_order, separators_are_skipped,
-  symbol_is_read,
+  Alphabet, digits_are_symbols, digits_join, is_usable, places_shift, readable_join,
+  readable_prefix, separators_are_skipped, symbol_is_read, symbols_keep_order, usable_in_any_order,
 }
 import ./core/base { Base, Shape }
 import ./core/endings
 import ./core/format {
-  agreeing_blocks, blocks_have_room, blocks_were_read, input_digits, input_join, is_whole,
-  ending_is_left, digits_keep_order, input_has_width, inputs_differ, is_impossible, leftover,
+  agreeing_blocks, blocks_have_room, blocks_were_read, digits_keep_order, ending_is_left,
+  input_digits, input_has_width, input_join, inputs_differ, is_impossible, is_whole, leftover,
   leftover_grows_or_goes, leftover_join, spells_ending, starts_with_block,
 }
 import ./core/group { Digit }
@@ -99,11 +98,7 @@ pub fn Codec.new(symbols: Str, options: Options = Options {}) -> Codec fails Alp
   if options.sortable { chars.sort() }
   proof usable_in_any_order(chars, given, skipped)
   chosen = Alphabet(chars, separators.char_list())
-  proof if lines is some(breaks) {
-    utf8_chars_join(options.ignored, breaks.separator)
-    prove every code in utf8_chars(separators) { chosen.is_separator(code) }
-    separators_are_skipped(chosen, breaks.separator)
-  }
+  proof if lines is some(breaks) { separators_are_skipped(chosen, breaks.separator) }
 
   Codec {
     layout: Frozen.of(Layout(chosen.radix(), options.max_block_bytes)),

@@ -47,7 +47,8 @@ pub fn Codec.decode(self, text: [u8]) -> List<u8> fails DecodeError {
 pub unique type Decoder { reader: Reader, error: DecodeError? = none }
   claim if @error is none { @reader.is_waiting() }
 
-// A decoder's place in its text. After an error it's of no more use.
+// A decoder's place in its text. It's of no more use after an error. It's apart from `Decoder`,
+// whose claim doesn't hold while a piece is being read.
 type Reader {
   codec: Codec,
   offset: Int = 0,              // of the first byte that hasn't been scanned
@@ -87,8 +88,6 @@ pub fn Decoder.push(edit self, chunk: [u8]) -> List<u8> fails DecodeError {
   }
 
   if @error is some(error) { fail error }
-  spec text = @reader.partial_char + chunk
-  prove every later: List<u8> { @reader.partial_char + (chunk + later) == text + later }
   (if @reader.partial_char.is_empty() {
     @reader.read(chunk)
   } else {
@@ -111,7 +110,6 @@ pub fn Decoder.finish(take self) -> List<u8> fails DecodeError {
   }
 
   if @error is some(error) { fail error }
-  prove @reader.partial_char + [] == @reader.partial_char
   @reader.finish()
 }
 
@@ -130,7 +128,6 @@ fn Reader.finish(self) -> List<u8> fails DecodeError {
       and @pending == input_digits(@codec.layout.value, result)
   }
 
-  prove @codec.alphabet.readable_size(@partial_char) == 0
   prove @codec.advanced(@progress(), @partial_char[..0]) == @progress()
   if not @partial_char.is_empty() { fail DecodeError { offset: @offset, problem: :not_utf8 } }
   if @pending.is_empty() { return [] }
@@ -170,6 +167,7 @@ fn Reader.read(edit self, text: [u8]) -> List<u8> fails DecodeError {
       codec.first_error(start, text + later) == codec.first_error(@progress(), rest + later)
     }
 
+    // Each digit has been converted, is pending, or is still to be read.
     invariant every later: List<u8> {
       start.pending + codec.alphabet.digits_in(text + later)
         == input_digits(codec.layout.value, bytes)
@@ -249,7 +247,6 @@ fn Reader.read_piece(edit self, piece: [u8], edit bytes: List<u8>) fails DecodeE
     @pending_offset = @offset + at
   }
 
-  prove if not @pending.is_empty() { @pending_offset == stop.pending_offset }
   if @has_impossible_block() {
     fail DecodeError { offset: @pending_offset, problem: :impossible_block }
   }
@@ -280,7 +277,6 @@ fn Reader.convert_blocks(edit self, edit bytes: List<u8>) {
   proof blocks_were_read(layout, shape, bytes[start..], @pending, converted)
   spec blocks = bytes[start..][..converted * shape.bytes]
   bytes.truncate(start + converted * shape.bytes)
-  prove bytes == old bytes + blocks
   proof input_join(layout, old bytes, blocks)
   @pending.remove_range(0, converted * shape.digits)
 }

@@ -40,13 +40,10 @@ proof fn progress_join(codec: Codec, start: Progress, a: [u8], b: [u8]) {
 
   claim codec.advanced(start, a + b) == codec.advanced(codec.advanced(start, a), b)
 
-  middle = codec.advanced(start, a)
   first = start.pending + codec.alphabet.digits_in(a)
   more = codec.alphabet.digits_in(b)
   digits_join(codec.alphabet.value, a, b, start.offset)
-  prove start.pending + codec.alphabet.digits_in(a + b) == first + more
   leftover_join(codec.layout.value, first, more)
-  leftover_grows_or_goes(codec.layout.value, middle.pending, more)
 }
 
 // The error in a text is the one in whatever follows a readable piece of it.
@@ -58,8 +55,6 @@ proof fn error_is_later(codec: Codec, start: Progress, piece: [u8], later: [u8])
 
   size = codec.alphabet.readable_size(later)
   readable_join(codec.alphabet.value, piece, later)
-  prove (piece + later)[..piece.size + size] == piece + later[..size]
-  prove (piece + later)[piece.size + size..] == later[size..]
   progress_join(codec, start, piece, later[..size])
 }
 
@@ -81,7 +76,6 @@ proof fn error_is_final(codec: Codec, start: Progress, piece: [u8], later: [u8])
   stop = codec.advanced(start, piece[..size])
   unread = piece[size..] + later
   readable_prefix(alphabet, piece)
-  prove piece + later == piece[..size] + unread
   error_is_later(codec, start, piece[..size], unread)
   if is_impossible(codec.layout.value, stop.pending) {
     good = unread[..alphabet.readable_size(unread)]
@@ -92,7 +86,6 @@ proof fn error_is_final(codec: Codec, start: Progress, piece: [u8], later: [u8])
     prove alphabet.readable_size(unread) == 0
     prove problem_with(unread) == problem_with(piece[size..])
     prove codec.advanced(stop, []) == stop
-    prove codec.first_error(stop, unread) == seen
   }
 }
 
@@ -109,7 +102,6 @@ proof fn piece_comes_first(codec: Codec, start: Progress, text: [u8], piece: [u8
   claim every later: List<u8> {
     if seen is not none { codec.first_error(start, text + later) == seen }
   } by {
-    prove text + later == piece + (rest + later)
     error_is_final(codec, start, piece, rest + later)
   }
 
@@ -120,7 +112,6 @@ proof fn piece_comes_first(codec: Codec, start: Progress, text: [u8], piece: [u8
           == codec.alphabet.digits_in(piece) + codec.alphabet.digits_in(rest + later)
     }
   } by {
-    prove text + later == piece + (rest + later) and piece[..size] == piece
     error_is_later(codec, start, piece, rest + later)
     digits_join(codec.alphabet.value, piece, rest + later, 0)
   }

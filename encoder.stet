@@ -41,7 +41,6 @@ pub fn Encoder.push(edit self, chunk: [u8]) -> Text {
   if not @pending.is_empty() {
     filling = chunk.first_items(block_bytes - @pending.size)
     @pending.extend(filling)
-    prove every later: List<u8> { old @pending + (filling + later) == @pending + later }
     if @pending.size < block_bytes { return text }
     spec written = @pending
     @write_blocks(replace(edit @pending, []), edit text)
@@ -54,6 +53,8 @@ pub fn Encoder.push(edit self, chunk: [u8]) -> Text {
     decreases blocks.size
     invariant @pending.is_empty(), is_whole(@codec.layout.value, blocks)
     invariant written + blocks + ending == old @pending + chunk
+
+    // The text so far is that of the blocks so far.
     invariant @codec.wrote(written, old @column, text, @column)
 
     piece = blocks.first_items(piece_size.round_up(block_bytes))
@@ -68,7 +69,6 @@ pub fn Encoder.push(edit self, chunk: [u8]) -> Text {
   prove every later: List<u8> {
     (old self).text_after(chunk + later) == text + @text_after(later)
   } by {
-    prove old @pending + (chunk + later) == written + (@pending + later)
     text_goes_on(@codec, written, old @column, text, @column, @pending + later)
   }
 
@@ -102,10 +102,11 @@ fn Encoder.write_blocks(edit self, bytes: [u8], edit text: Text) {
   count = bytes.size / shape.bytes * shape.digits
   @digits.grow_to(count, 0)
   @digits.truncate(count)
+
+  // A block's width was chosen to hold any of its numbers.
   proof blocks_have_room(@codec.layout.value, shape, bytes)
   @codec.base.to_digits(shape, bytes, edit @digits)
   proof agreeing_blocks(@codec.layout.value, shape, bytes, @digits, bytes.size / shape.bytes)
-  prove @digits == digits
   @write_digits(edit text)
 }
 
@@ -121,7 +122,6 @@ fn Encoder.write_digits(edit self, edit text: Text) {
   var rest = @digits[..]
   while not rest.is_empty() {
     decreases rest.size
-    invariant @column >= 0, are_digits(@codec.layout.radix, rest)
     invariant text + @codec.laid_out(rest, @column)
       == old text + @codec.laid_out(@digits, old @column)
     invariant @codec.column_after(rest.size, @column)
@@ -133,7 +133,6 @@ fn Encoder.write_digits(edit self, edit text: Text) {
     }
 
     prove text + @codec.laid_out(rest, @column) == old text + @codec.laid_out(@digits, old @column)
-    prove @codec.column_after(rest.size, @column) == @codec.column_after(@digits.size, old @column)
     line = rest.first_items(lines.width - @column)
     proof one_line(@codec, line, @column)
     proof lines_join(@codec, line, rest[line.size..], @column)

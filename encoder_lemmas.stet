@@ -22,10 +22,7 @@ proof fn lines_join(codec: Codec, a: [Int], b: [Int], column: Int) {
   claim codec.laid_out(a + b, column) == codec.laid_out(a, column) + codec.laid_out(b, middle)
   claim codec.column_after(a.size + b.size, column) == codec.column_after(b.size, middle)
 
-  if a.size > 0 {
-    prove (a + b)[1..] == a[1..] + b
-    lines_join(codec, a[1..], b, codec.next_column(column))
-  }
+  if a.size > 0 { lines_join(codec, a[1..], b, codec.next_column(column)) }
 }
 
 proof fn one_line(codec: Codec, digits: [Int], column: Int) {
@@ -36,10 +33,7 @@ proof fn one_line(codec: Codec, digits: [Int], column: Int) {
   claim codec.column_after(digits.size, column)
     == if codec.lines is none { column } else { column + digits.size }
 
-  if digits.size > 0 {
-    one_line(codec, digits[1..], codec.next_column(column))
-    spelled_join(codec.alphabet.value, digits[..1], digits[1..])
-  }
+  if digits.size > 0 { one_line(codec, digits[1..], codec.next_column(column)) }
 }
 
 // After whole blocks, the text goes on as that of a new input would from the same column.

@@ -16,9 +16,7 @@ proof fn lines_are_read(codec: Codec, digits: [Int], column: Int) {
     symbol_is_read(alphabet, digits[0])
     readable_join(alphabet, symbol, rest)
     digits_join(alphabet, symbol, rest, 0)
-    readable_join(alphabet, codec.break_at(column), symbol + rest)
     digits_join(alphabet, codec.break_at(column), symbol + rest, 0)
-    prove text == codec.break_at(column) + (symbol + rest)
   }
 }
 
@@ -29,9 +27,6 @@ proof fn real_text_is_accepted(codec: Codec, text: [u8], bytes: [u8]) {
   claim codec.error_in(text) is none
 
   ending_is_left(codec.layout.value, bytes)
-  prove text[..text.size] == text
-  prove codec.advanced(Progress {}, text).pending
-    == leftover(codec.layout.value, input_digits(codec.layout.value, bytes))
 }
 
 internal proof fn same_input_same_symbols(codec: Codec, a: [u8], b: [u8], bytes: [u8]) {
@@ -73,7 +68,6 @@ proof fn lines_keep_order(codec: Codec, a: [Int], b: [Int], column: Int) {
   after_b = codec.laid_out(b[1..], codec.next_column(column))
   if a[0] == b[0] {
     lines_keep_order(codec, a[1..], b[1..], codec.next_column(column))
-    prefix_keeps_order(alphabet.symbol_for(a[0]), after_a, after_b)
   } else {
     symbols_keep_order(alphabet, a[0], b[0], after_a, after_b)
   }
@@ -87,6 +81,4 @@ proof fn lines_keep_order(codec: Codec, a: [Int], b: [Int], column: Int) {
 
 proof fn prefix_keeps_order(prefix: [u8], a: [u8], b: [u8]) {
   claim (prefix + a).less(prefix + b) == a.less(b)
-
-  less_past(prefix + a, prefix + b, prefix.size)
 }

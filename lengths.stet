@@ -58,9 +58,6 @@ pub fn Codec.max_encoded_size(self, bytes: Size) -> Int fails TooLong {
         @text_for(input).size > Int.max_value()
       }
     }
-  } by {
-    input_has_width(@layout.value, input)
-    lines_have_size(self, input_digits(@layout.value, input), 0, widest, widest)
   }
 
   @measure(bytes, @alphabet.widest_symbol(), @lines?.separator.size else 0)

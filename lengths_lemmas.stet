@@ -33,7 +33,6 @@ proof fn lines_have_size(codec: Codec, digits: [Int], column: Int, least: Int, m
   if digits.size > 0 {
     lines_have_size(codec, digits[1..], codec.next_column(column), least, most)
     first_symbol_is_counted(codec, digits.size, column)
-    prove least <= codec.alphabet.symbol_for(digits[0]).size <= most
   }
 }
 
@@ -46,21 +45,8 @@ proof fn lines_have_length(codec: Codec, digits: [Int], column: Int) {
     == digits.size + codec.breaks_in(digits.size, column) * codec.line_break().char_count()
 
   if digits.size > 0 {
-    symbol = codec.alphabet.symbol_for(digits[0])
     lines_have_length(codec, digits[1..], codec.next_column(column))
     first_symbol_is_counted(codec, digits.size, column)
     utf8_one(Int(codec.alphabet.symbols[digits[0]]))
-    utf8_chars_size(symbol)
-    char_counts_add(codec.break_at(column), symbol)
-    char_counts_add(
-      codec.break_at(column) + symbol,
-      codec.laid_out(digits[1..], codec.next_column(column)),
-    )
   }
-}
-
-proof fn char_counts_add(a: [u8], b: [u8]) {
-  claim (a + b).char_count() == a.char_count() + b.char_count()
-
-  if b.size > 0 { char_counts_add(a, b[..b.size - 1]) }
 }

@@ -40,7 +40,6 @@ pub fn chunks_encode_alike(codec: Codec, bytes: [u8], sizes: [Size]) -> Bool {
     invariant text + encoder.text_after(rest) == codec.text_for(bytes)
 
     chunk = rest.first_items(size)
-    prove rest == chunk + rest[chunk.size..]
     text.add(encoder.push(chunk))
     rest = rest[chunk.size..]
   }

@@ -119,8 +119,6 @@ fn as_ascii(symbols: [Char]) -> [Ascii; 128]? {
 
   var ascii = [Ascii(0); 128]
   for digit, symbol in symbols {
-    invariant digit <= 128, every i in 0..digit { Int(ascii[i]) == Int(symbols[i]) }
-
     byte = try Ascii.of(Int(symbol))
     proof few_are_distinct(symbols[..digit + 1], 128)
     ascii[digit] = byte
@@ -145,11 +143,7 @@ pub fn Alphabet.spell(self, digits: [Digit], edit text: Text) {
   claim text == old text + @spelled(digits)
 
   ascii = @ascii_symbols else {
-    for done, digit in digits {
-      invariant text == old text + @spelled(digits[..done])
-
-      text.push_char(@symbols[digit])
-    }
+    for digit in digits { text.push_char(@symbols[digit]) }
 
     return
   }
@@ -157,19 +151,13 @@ pub fn Alphabet.spell(self, digits: [Digit], edit text: Text) {
   var spelled = [Ascii(0); 256], rest = digits
   while not rest.is_empty() {
     decreases rest.size
-    invariant are_digits(@symbols.size, rest)
     invariant text + @spelled(rest) == old text + @spelled(digits)
 
     run = rest.first_items(spelled.size)
     edit part = spelled[..run.size]
-    for i, digit in run {
-      invariant every k in 0..i { part[k] == ascii[run[k]] }
-
-      part[i] = ascii[digit]
-    }
+    for i, digit in run { part[i] = ascii[digit] }
 
     proof ascii_is_spelled(self, run, part.as_str())
-    proof spelled_join(self, run, rest[run.size..])
     text.add(part.as_str())
     rest = rest[run.size..]
   }
@@ -227,16 +215,8 @@ inline fn Alphabet.scan_ascii_symbols(self, text: [u8], edit digits: [Digit]) ->
 
   var at: Size = 0
   while at + 8 <= text.size {
-    invariant every k in 0..at {
-      digits[k] == @byte_meanings[text[k]] and digits[k] < separator
-    }
-
     var combined: Meaning = 0
     for i in 0..8 {
-      invariant every k in 0..at {
-        digits[k] == @byte_meanings[text[k]] and digits[k] < separator
-      }
-
       invariant every k in at..at + i {
         digits[k] == @byte_meanings[text[k]] and digits[k] <= combined
       }
@@ -278,7 +258,6 @@ pub fn Alphabet.find_last_symbols(self, text: [u8], count: Size) -> Size? {
     invariant left >= 1, left == count - @places_in(text[at..], at).size
 
     proof places_of_suffix(self, text, 0, at)
-    prove text[at..][1..] == text[at + 1..]
     if @has_symbol_at(text, at) {
       left -= 1
       if left == 0 { return at }

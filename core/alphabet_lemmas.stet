@@ -14,10 +14,6 @@ pub proof fn usable_in_any_order(a: [Char], b: [Char], separators: [Char]) {
   claim is_usable(a, separators) == is_usable(b, separators)
 }
 
-pub proof fn spelled_join(alphabet: Alphabet, a: [Int], b: [Int]) {
-  claim alphabet.spelled(a + b) == alphabet.spelled(a) + alphabet.spelled(b)
-}
-
 proof fn ascii_is_spelled(alphabet: Alphabet, digits: [Int], text: [u8]) {
   require text.size == digits.size, are_digits(alphabet.symbols.size, digits)
   require every i in 0..text.size {
@@ -54,7 +50,6 @@ proof fn uncut_join(alphabet: Alphabet, a: [u8], b: [u8], offset: Int) {
     == alphabet.places_in(a, offset) + alphabet.places_in(b, offset + a.size)
 
   if a.size > 0 {
-    prove (a + b)[1..] == a[1..] + b
     prove alphabet.first_meaning(a + b) == alphabet.first_meaning(a)
     uncut_join(alphabet, a[1..], b, offset + 1)
   }
@@ -66,11 +61,7 @@ pub proof fn readable_join(alphabet: Alphabet, a: [u8], b: [u8]) {
 
   claim alphabet.readable_size(a + b) == a.size + alphabet.readable_size(b)
 
-  if a.size > 0 {
-    prove alphabet.first_meaning(a + b) == alphabet.first_meaning(a)
-    prove (a + b)[utf8_width(a[0])..] == a[utf8_width(a[0])..] + b
-    readable_join(alphabet, a[utf8_width(a[0])..], b)
-  }
+  if a.size > 0 { readable_join(alphabet, a[utf8_width(a[0])..], b) }
 }
 
 pub proof fn readable_prefix(alphabet: Alphabet, text: [u8]) {
@@ -83,9 +74,6 @@ pub proof fn readable_prefix(alphabet: Alphabet, text: [u8]) {
   if size > 0 {
     width = utf8_width(text[0])
     readable_prefix(alphabet, text[width..])
-    prove alphabet.first_meaning(text[..size]) == alphabet.first_meaning(text)
-    prove text[..size][width..] == text[width..][..size - width]
-    prove text[size..] == text[width..][size - width..]
   }
 }
 
@@ -108,8 +96,6 @@ proof fn prefix_is_extended(alphabet: Alphabet, text: [u8], short: Int, long: In
   claim alphabet.digits_in(text[..long])
     == alphabet.digits_in(text[..short]) + alphabet.digits_in(text[short..long])
 
-  prove text[..long] == text[..short] + text[short..long]
-
   readable_join(alphabet, text[..short], text[short..long])
   digits_join(alphabet, text[..short], text[short..long], 0)
 }
@@ -122,10 +108,7 @@ proof fn ascii_run_is_read(alphabet: Alphabet, text: [u8], digits: [Int]) {
 
   claim alphabet.is_readable(text), alphabet.digits_in(text) == digits
 
-  if text.size > 0 {
-    prove text[0] < 128 and alphabet.first_meaning(text) == digits[0]
-    ascii_run_is_read(alphabet, text[1..], digits[1..])
-  }
+  if text.size > 0 { ascii_run_is_read(alphabet, text[1..], digits[1..]) }
 }
 
 proof fn one_char_is_read(alphabet: Alphabet, text: [u8], size: Int) {
@@ -136,7 +119,6 @@ proof fn one_char_is_read(alphabet: Alphabet, text: [u8], size: Int) {
   claim size <= text.size, alphabet.is_readable(text[..size])
   claim alphabet.digits_in(text[..size]) == if meaning == separator { [] } else { [meaning] }
 
-  prove alphabet.first_meaning(text[..size]) == meaning
   continuations_are_skipped(alphabet, text[..size][1..])
 }
 
@@ -156,10 +138,7 @@ proof fn places_of_suffix(alphabet: Alphabet, text: [u8], offset: Int, at: Int) 
 
   claim last.size <= all.size, all[all.size - last.size..] == last
 
-  if at > 0 {
-    prove text[1..][at - 1..] == text[at..]
-    places_of_suffix(alphabet, text[1..], offset + 1, at - 1)
-  }
+  if at > 0 { places_of_suffix(alphabet, text[1..], offset + 1, at - 1) }
 }
 
 pub proof fn places_shift(alphabet: Alphabet, text: [u8], from: Int, to: Int) {
@@ -179,10 +158,6 @@ pub proof fn symbol_is_read(alphabet: Alphabet, digit: Int) {
 
   claim alphabet.is_readable(text), alphabet.digits_in(text) == [digit]
 
-  code = Int(alphabet.symbols[digit])
-  utf8_one(code)
-  prove utf8_whole(text, 0) and utf8_point(text, 0) == code and utf8_width(text[0]) == text.size
-  prove meaning_of(alphabet.symbols, alphabet.separators, code) == digit
   one_char_is_read(alphabet, text, text.size)
 }
 
@@ -193,15 +168,8 @@ pub proof fn separators_are_skipped(alphabet: Alphabet, text: [u8]) {
   claim alphabet.is_skipped(text)
 
   if text.size > 0 {
-    utf8_rest(text)
     width = utf8_width(text[0])
-    prove utf8_chars(text) == [utf8_point(text, 0)] + utf8_chars(text[width..])
-    prove alphabet.is_separator(utf8_point(text, 0))
-    prove alphabet.first_meaning(text) == separator
     separators_are_skipped(alphabet, text[width..])
-    one_char_is_read(alphabet, text, width)
-    digits_join(alphabet, text[..width], text[width..], 0)
-    prove text == text[..width] + text[width..]
   }
 }
 
@@ -221,10 +189,7 @@ pub proof fn digits_are_symbols(alphabet: Alphabet, text: [u8]) {
     digits_are_symbols(alphabet, text[width..])
     one_char_is_read(alphabet, text, width)
     digits_join(alphabet, text[..width], text[width..], 0)
-    prove text == text[..width] + text[width..]
-    prove is_utf8(text[..width])
     utf8_join(text[..width], text[width..])
-    prove utf8_chars(text) == [code] + utf8_chars(text[width..])
     prove alphabet.is_separator(code) == (meaning == separator)
     prove meaning == separator or alphabet.code_for(meaning) == code
   }
@@ -239,25 +204,4 @@ pub proof fn symbols_keep_order(alphabet: Alphabet, low: Int, high: Int, a: [u8]
   require alphabet.is_ascending(), 0 <= low < high < alphabet.symbols.size
 
   claim (alphabet.symbol_for(low) + a).less(alphabet.symbol_for(high) + b)
-
-  codes_keep_order(Int(alphabet.symbols[low]), Int(alphabet.symbols[high]), a, b)
-}
-
-proof fn codes_keep_order(low: Int, high: Int, a: [u8], b: [u8]) {
-  require 0 <= low < high < 0x11_0000
-
-  spec x = utf8_of(low) + a
-  spec y = utf8_of(high) + b
-
-  claim x.less(y)
-
-  if x[0] != y[0] {
-    less_past(x, y, 0)
-  } else if x[1] != y[1] {
-    less_past(x, y, 1)
-  } else if x[2] != y[2] {
-    less_past(x, y, 2)
-  } else {
-    less_past(x, y, 3)
-  }
 }

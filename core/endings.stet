@@ -12,14 +12,11 @@ part endings_lemmas
 import ./base { Base, Shape }
 import ./format {
   block_digits, block_has_number, block_number, is_ending, longest_like, marked_number,
-  number_gives_digits, packed_widths_differ, spare_bits_fill_the_width, spare_values, spells_ending,
+  number_gives_digits, packed_widths_differ, spare_bits_fill_the_width, spells_ending,
 }
 import ./group { Digit }
-import ./layout { Layout, widths_rise }
-import ./numerals {
-  are_digits, same_value_same_digits, value, value_is_bounded, value_of_first, value_of_join,
-  leading_zeros_are_ignored,
-}
+import ./layout { Layout }
+import ./numerals { are_digits, same_value_same_digits, value, value_is_bounded, value_of_first }
 
 pub fn write(layout: Layout, base: Base, ending: [u8]) -> List<Digit> {
   require 1 <= ending.size < layout.block_bytes()
@@ -40,12 +37,10 @@ pub fn write(layout: Layout, base: Base, ending: [u8]) -> List<Digit> {
   }
 
   longest = layout.longest_in(width) else never
-  prove longest == longest_like(layout, ending.size)
   var marked = List.filled(longest - ending.size, u8(1))
   marked.push(0)
   marked.extend(ending)
   proof mark_gives_range(marked, longest - ending.size)
-  prove value(256, marked) == block_number(layout, ending)
   digits = digits_of(base, marked, width)
   proof number_gives_digits(layout, ending, digits)
   digits
@@ -122,7 +117,6 @@ fn digits_of(base: Base, bytes: [u8], width: Size) -> List<Digit> {
 
   var digits = List.filled(width, Digit(0))
   shape = Shape { bytes: bytes.size, digits: width }
-  prove bytes.size / shape.bytes == 1 and shape.bytes_value(bytes, 0) == value(256, bytes)
   base.to_digits(shape, bytes, edit digits)
   digits
 }

@@ -62,12 +62,9 @@ proof fn padded_numbers_agree(
   claim (block_digits(layout, ending) == digits) == (value(layout.radix, row) == value(256, block))
 
   padding_multiplies(256, ending, block)
-  padding_multiplies(layout.radix, digits, row)
   spare_bits_fill_the_width(layout, ending.size)
   number_gives_digits(layout, ending, digits)
   scale = layout.radix.power(row.size - digits.size)
-  prove scale >= 1
-  prove block_number(layout, ending) == value(256, ending) * spare_values(layout, ending.size)
   prove value(256, block) == block_number(layout, ending) * scale
 }
 
@@ -149,11 +146,8 @@ proof fn marked_block_is_read(layout: Layout, digits: [Int], longest: Int, decod
         and marked[longest - ending.size + 1..] == ending
     }
   } by {
-    prove longest_like(layout, ending.size) == longest
     expected = repeated_byte(1, longest - ending.size) + [0] + ending
     mark_gives_range(expected, longest - ending.size)
-    number_gives_digits(layout, ending, digits)
-    prove value(256, expected) == value(layout.radix, digits)
     value_is_bounded(256, expected)
     if decoded is some(marked) { same_value_same_digits(256, marked, expected) }
   }

@@ -8,7 +8,7 @@ import ./layout {
 }
 import ./numerals {
   are_digits, numeral, numeral_has_value, same_value_same_digits, value, value_is_big_endian,
-  value_is_bounded, value_keeps_order, first_rows_decide,
+  value_is_bounded, value_keeps_order,
 }
 
 // The digits of each whole block in turn, and then those of the ending.
@@ -117,13 +117,10 @@ pub proof fn block_has_number(layout: Layout, block: [u8]) {
   value_is_bounded(256, block)
   if layout.is_bit_packed() {
     spare_bits_fill_the_width(layout, block.size)
-    prove value(256, block) * spare_values(layout, block.size)
-      < Int(256).power(block.size) * spare_values(layout, block.size)
   } else {
     shared_width_has_room(layout.radix, block.size, longest_like(layout, block.size))
   }
 
-  prove 0 <= block_number(layout, block) < layout.radix.power(layout.widths[block.size])
   numeral_has_value(layout.radix, block_number(layout, block), layout.widths[block.size])
 }
 
@@ -155,18 +152,15 @@ pub proof fn spare_bits_fill_the_width(layout: Layout, size: Int) {
   bits = layout.radix.trailing_zeros()
   dropped = layout.block_symbols() - width
   shift_is_power(bits)
-  prove layout.radix == Int(2).power(bits)
   widths_rise(layout.radix, size, layout.block_bytes())
   shared_width_has_room(layout.radix, size, size)
   power_of_power(2, bits, width)
   power_of_power(2, 8, size)
   power_grows_with_exponent(2, bits * width, 8 * size)
-  prove bits * width >= 8 * size
   power_of_sum(2, 8 * size, bits * width - 8 * size)
   power_of_power(2, bits, dropped)
   power_of_power(2, 8, layout.block_bytes() - size)
   power_of_sum(2, bits * dropped, bits * width - 8 * size)
-  prove bits * dropped + (bits * width - 8 * size) == 8 * (layout.block_bytes() - size)
 }
 
 // In a bit-packed layout, no two lengths share a width.
@@ -222,11 +216,7 @@ pub proof fn input_join(layout: Layout, a: [u8], b: [u8]) {
   claim is_whole(layout, a + b) == is_whole(layout, b)
 
   size = layout.block_bytes()
-  if a.size > 0 {
-    prove a.size >= size and is_whole(layout, a[size..])
-    prove (a + b)[..size] == a[..size] and (a + b)[size..] == a[size..] + b
-    input_join(layout, a[size..], b)
-  }
+  if a.size > 0 { input_join(layout, a[size..], b) }
 }
 
 // What `Base` claims of each block makes its digits the format's.
@@ -254,9 +244,7 @@ pub proof fn agreeing_blocks(
       and block_of(digits, shape.digits, count - 1) == row
     block_has_number(layout, block)
     number_gives_digits(layout, block, row)
-    prove input_digits(layout, block) == row
     input_join(layout, before, block)
-    prove bytes[..count * shape.bytes] == before + block
   }
 }
 
@@ -266,7 +254,6 @@ pub proof fn blocks_have_room(layout: Layout, shape: Shape, bytes: [u8]) {
   claim every block in 0..bytes.size / shape.bytes {
     shape.bytes_value(bytes, block) < layout.radix.power(shape.digits)
   } by {
-    prove block_of(bytes, shape.bytes, block).size == shape.bytes
     block_has_number(layout, block_of(bytes, shape.bytes, block))
   }
 }
@@ -279,10 +266,6 @@ pub proof fn blocks_are_not_left(layout: Layout, bytes: [u8], later: [Int]) {
 
   size = layout.block_bytes()
   if bytes.size > 0 {
-    prove bytes.size >= size and is_whole(layout, bytes[size..])
-    digits = input_digits(layout, bytes) + later
-    prove digits[..layout.block_symbols()] == block_digits(layout, bytes[..size])
-    prove digits[layout.block_symbols()..] == input_digits(layout, bytes[size..]) + later
     block_has_number(layout, bytes[..size])
     value_is_bounded(256, bytes[..size])
     blocks_are_not_left(layout, bytes[size..], later)
@@ -295,10 +278,7 @@ pub proof fn leftover_join(layout: Layout, a: [Int], b: [Int]) {
   claim leftover(layout, a + b) == leftover(layout, leftover(layout, a) + b)
 
   width = layout.block_symbols()
-  if starts_with_block(layout, a) {
-    prove (a + b)[..width] == a[..width] and (a + b)[width..] == a[width..] + b
-    leftover_join(layout, a[width..], b)
-  }
+  if starts_with_block(layout, a) { leftover_join(layout, a[width..], b) }
 }
 
 // More digits either add to what's left over, or complete a block that uses all of it up.
@@ -307,9 +287,6 @@ pub proof fn leftover_grows_or_goes(layout: Layout, left: [Int], more: [Int]) {
 
   claim leftover(layout, left + more) == left + more
     or (left.size < layout.block_symbols() and leftover(layout, left + more).size < more.size)
-
-  width = layout.block_symbols()
-  if left.size >= width { prove (left + more)[..width] == left[..width] }
 }
 
 // What `Base` claims of reading blocks leaves just the leftover digits.
@@ -333,14 +310,8 @@ pub proof fn blocks_were_read(
   claim leftover(layout, digits) == left
 
   agreeing_blocks(layout, shape, bytes, digits[..room * shape.digits], count)
-  prove digits == input_digits(layout, blocks) + left
   blocks_are_not_left(layout, blocks, left)
   prove bytes.size / shape.bytes == room
-  if count < room {
-    prove block_of(digits[..room * shape.digits], shape.digits, count) == left[..shape.digits]
-  }
-
-  prove not starts_with_block(layout, left)
 }
 
 // No two inputs have the same digits.
@@ -358,7 +329,6 @@ pub proof fn inputs_differ(layout: Layout, a: [u8], b: [u8]) {
     if a.size >= size {
       blocks_differ(layout, a[..size], b[..size])
       inputs_differ(layout, a[size..], b[size..])
-      prove a == a[..size] + a[size..] and b == b[..size] + b[size..]
     } else if a.size <= b.size {
       blocks_differ(layout, a, b)
     } else {
@@ -384,18 +354,14 @@ proof fn first_block_is_seen(layout: Layout, bytes: [u8]) {
   }
 
   if bytes.size >= size {
-    prove digits[..width] == block_digits(layout, bytes[..size])
     block_has_number(layout, bytes[..size])
     value_is_bounded(256, bytes[..size])
   } else {
-    prove digits == block_digits(layout, bytes)
     widths_rise(layout.radix, bytes.size, size)
     if digits.size == width {
       if layout.is_bit_packed() { packed_widths_differ(layout, bytes.size, size) }
-      prove longest_like(layout, bytes.size) == size
       block_has_number(layout, bytes)
       value_is_bounded(256, bytes)
-      prove block_number(layout, bytes) >= Int(256).power(size) and digits[..width] == digits
     }
   }
 }
@@ -410,11 +376,7 @@ pub proof fn ending_is_left(layout: Layout, bytes: [u8]) {
 
   if bytes.size > 0 {
     first_block_is_seen(layout, bytes)
-    if bytes.size >= layout.block_bytes() {
-      ending_is_left(layout, bytes[layout.block_bytes()..])
-    } else {
-      prove is_ending(layout, bytes) and block_digits(layout, bytes) == left
-    }
+    if bytes.size >= layout.block_bytes() { ending_is_left(layout, bytes[layout.block_bytes()..]) }
   }
 }
 
@@ -424,11 +386,7 @@ pub proof fn input_has_width(layout: Layout, bytes: [u8]) {
   claim input_digits(layout, bytes).size == layout.text_width(bytes.size)
 
   size = layout.block_bytes()
-  if bytes.size >= size {
-    input_has_width(layout, bytes[size..])
-    prove bytes.size / size == (bytes.size - size) / size + 1
-      and bytes.size % size == (bytes.size - size) % size
-  }
+  if bytes.size >= size { input_has_width(layout, bytes[size..]) }
 }
 
 pub proof fn digits_keep_order(layout: Layout, a: [u8], b: [u8]) {
@@ -438,12 +396,6 @@ pub proof fn digits_keep_order(layout: Layout, a: [u8], b: [u8]) {
   claim input_digits(layout, a) < input_digits(layout, b)
 
   size = min(a.size, layout.block_bytes())
-  first_rows_decide(
-    block_digits(layout, a[..size]),
-    input_digits(layout, a[size..]),
-    block_digits(layout, b[..size]),
-    input_digits(layout, b[size..]),
-  )
   if a[..size] == b[..size] {
     less_past(a, b, size)
     digits_keep_order(layout, a[size..], b[size..])
@@ -458,6 +410,7 @@ proof fn block_keeps_order(layout: Layout, a: [u8], b: [u8]) {
 
   claim block_digits(layout, a) < block_digits(layout, b)
 
+  // Bytes sort as their numbers do, and so do digits.
   big_endian_order(a, b)
   value_is_big_endian(a)
   value_is_big_endian(b)

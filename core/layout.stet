@@ -119,7 +119,6 @@ fn narrowest_widths(radix: Radix, max_bytes: BlockLimit) -> List<Size> {
     }
 
     proof fewest_digits(radix, values.value(), width)
-    proof width_is_bounded(radix, shorter)
     widths.push(width)
   }
 
@@ -220,10 +219,12 @@ proof fn width_is_bounded(radix: Radix, bytes: Int) {
 
   claim bytes <= 3 * width, width <= 8 * bytes
 
+  // The width has room for the bytes, and three bytes have room for any symbol.
   every_input_has_room(radix, bytes)
   power_grows_with_base(radix, 1 << 24, width)
   power_of_power(256, 3, width)
-  power_grows_with_exponent(256, 3 * width, bytes)
+
+  // Eight symbols have room for any byte.
   if bytes > 0 { width_is_bounded(radix, bytes - 1) }
   power_of_power(2, 8, bytes)
   power_grows_with_base(2, radix, 8 * bytes)
@@ -252,7 +253,6 @@ pub proof fn shared_width_has_room(radix: Radix, shortest: Int, longest: Int) {
   every_input_has_room(radix, longest)
   if shortest < longest {
     widths_rise(radix, shortest, longest - 1)
-    widths_rise(radix, longest - 1, longest)
     shared_width_has_room(radix, shortest, longest - 1)
   }
 }
@@ -263,9 +263,7 @@ pub proof fn packed_has_few_symbols(radix: Radix, bytes: Int) {
 
   claim radix <= 256
 
-  every_input_has_room(radix, bytes)
   every_input_has_room(radix, bytes - 1)
-  widths_rise(radix, bytes - 1, bytes)
   power_grows_with_exponent(radix, width_for(radix, bytes - 1), width_for(radix, bytes))
 }
 

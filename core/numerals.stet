@@ -105,17 +105,6 @@ pub proof fn value_keeps_order(radix: Int, a: [Int], b: [Int]) {
   }
 }
 
-pub proof fn first_rows_decide(a: [Int], after_a: [Int], b: [Int], after_b: [Int]) {
-  require a.size == b.size
-
-  claim (a + after_a < b + after_b) == (a < b or (a == b and after_a < after_b))
-
-  if a.size > 0 {
-    prove (a + after_a)[1..] == a[1..] + after_a and (b + after_b)[1..] == b[1..] + after_b
-    first_rows_decide(a[1..], after_a, b[1..], after_b)
-  }
-}
-
 pub proof fn value_is_big_endian(bytes: [u8]) {
   claim value(256, bytes) == big_endian(bytes)
 
