@@ -77,8 +77,9 @@ pub fn Decoder.push(edit self, chunk: [u8]) -> List<u8> fails DecodeError {
   claim never panics
   claim terminates
   claim every later: List<u8> { @error_after(later) == (old self).error_after(chunk + later) }
+  claim if old @error is some(error) { fails error }
   claim if fails error {
-    every later: List<u8> { @error_after(later) == error.refusal() }
+    @error == error and every later: List<u8> { @error_after(later) == error.refusal() }
   }
 
   claim if succeeds {
