@@ -13,6 +13,7 @@
 5. How I cut a stream into chunks changes neither the result nor, if it's invalid, the error.
 6. A predicted length is the real one, and a predicted maximum is never exceeded.
 7. The text holds nothing but my symbols and my line breaks.
+8. No text, however it's damaged, makes decoding panic or run forever.
 
 ## Other rules
 - When two block sizes waste the same, the smaller is chosen.

@@ -2,7 +2,7 @@
 
 A Stet package that turns bytes into text in any alphabet, and back. Give it your symbols, and it works out the block size that wastes the least and how to mark a short ending. It needs no padding symbol, and every byte comes back, including leading zeros.
 
-Add it to your program with `stet add PATH/TO/anybase you/anybase`.
+Add it to your program with `stet add PATH/TO/anybase you/anybase`. That proves on your machine that it can't panic, which takes about a minute the first time.
 
 ```stet
 import you/anybase { Codec, Options }
@@ -56,14 +56,25 @@ demo/main.stet is a command that streams standard input:
 In bench/main.stet, on one core of a Xeon, ASCII alphabets encode at 250 to 600 MB/s and decode at 450 to 900 MB/s. Others decode at about 150 MB/s. A stream's memory doesn't grow with its length. Making a codec takes time that grows with the square of the limit: 20 ms at 10,000 bytes, and 2.5 s at 100,000. So don't take the limit from untrusted input.
 
 ## What's proved
-These hold for every size of alphabet and every limit, in calls that return. It isn't proved that no call panics.
-- No block size within the limit takes fewer symbols per byte than the chosen one, and every width has room for its inputs. With up to 256 symbols, no width could be a symbol narrower.
-- A whole block's bytes come back exactly from its digits, which are its symbols' positions in the alphabet.
-- A whole block of digits is accepted only if some bytes give exactly those digits.
-- Two whole blocks' digits sort as their bytes do.
-- `max_decoded_size` is never less than a size that `symbol_count` gives that count for. With up to 256 symbols, it's that size.
+These hold for every alphabet, limit and option, of the calls that you make. The laws that take several calls are in proved.stet, and the terms that the claims use are in definitions.stet and core/format.stet.
+- **All bytes come back.** `decode` gives exactly what `encode` was given, whatever its length, and whatever separators lie between its symbols.
+- **The text is the format's.** `encode` gives the symbols that the format calls for, with a break between full lines, and nothing else.
+- **No text can be forged.** `decode` accepts a text only if, apart from its separators, it's what `encode` gives for the bytes that come back.
+- **The error is the first one.** Its problem and offset are those that `error_in` defines: the first bad block before the first bad character, or else that character, or else a bad ending. A decoder that has failed stays failed.
+- **Order is kept.** If `keeps_order()`, inputs of equal length sort like their texts' bytes. It's true just when the symbols are in ascending order, and `sortable` makes it so.
+- **Chunks don't matter.** However a stream is cut, it gives the text, the bytes or the error that one call would.
+- **The block wastes the least.** No size within the limit takes fewer symbols per byte. With up to 256 symbols, no width could be a symbol narrower.
+- **Lengths are right.** `symbol_count` and `encoded_length` are those of the real text. The text never exceeds `max_encoded_size`, and reaches it if all symbols have the same size. The decoded bytes never exceed `max_decoded_size`, and reach it with up to 256 symbols.
+- **An alphabet is accepted** just when it has at least two symbols, none twice, and none that's a separator.
+- **Nothing panics,** and making a codec, encoding and decoding always end, whatever the text.
+
+The proofs stop here:
+- They assume the claims of Stet's standard library and of `big`, and that memory doesn't run out. They don't limit time or memory, so a huge `max_block_bytes` can still use up either.
+- One rule is checked on every call: `Decoder.push` panics if a stream would pass 2^63 - 1 bytes, since an offset wouldn't fit in an Int. `decode` is proved never to get there.
 
 ## What's only tested
-Short endings, turning digits into symbols and back, line breaks, separators, streaming, the places of errors, and that the predicted lengths are those of real texts. So the round trip, the refusals and the order of a *complete text* are only tested.
+- That the definitions say what this page does. The claims also share a few lines with the code: which layouts are like base 32 and 64, which characters the options make separators, and reading a block's two sizes from the table of widths.
+- That `max_decoded_size` is at most 2 too large above 256 symbols.
+- Which `AlphabetError` is given, `symbols()`, the errors' messages, and the demo.
 
-The tests compare the package with a slow model of the format, on generated alphabets, limits, inputs and chunks. They also try every short text in a small alphabet, damaged text, and an alphabet of every Unicode character. test/demo.sh streams 20 MB through the demo, and compares it with the system's `base64` and `base32`.
+The tests compare the package with a slow model that encodes and decodes, on generated alphabets of up to 5,000 symbols and a few of up to 300,000, with generated limits, separators, chunks and damage. Each error's problem and offset has to be the model's. They also try every short text in a small alphabet, and an alphabet of every Unicode character. test/demo.sh streams 20 MB through the demo, and compares it with the system's `base64` and `base32`. slow/importer.sh, which you run by hand, checks that the proofs also pass in a program that imports the package.
