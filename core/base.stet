@@ -111,11 +111,21 @@ fn words_to_digits(group: Group, shape: Shape, bytes: [u8], edit digits: [Digit]
     for block in 0..bytes.size / shape.bytes {
       invariant every done in 0..block { shape.agrees(group.radix, bytes, digits, done) }
 
-      word = load_word(bytes[block * shape.bytes..], shape.bytes)
-      prove word == shape.bytes_value(bytes, block)
+      word = load_block(group, shape, bytes, block)
       group.write(word, edit digits.chunk(block, width))
     }
   })
+}
+
+// This has its own claim so that it's proved once, and not for each unrolled width.
+inline fn load_block(group: Group, shape: Shape, bytes: [u8], block: Size) -> u64 {
+  require shape.bytes <= 8
+  proved require block < bytes.size / shape.bytes
+  proved require shape.has_room(group.radix, bytes), group.width == shape.digits
+
+  claim result == shape.bytes_value(bytes, block), result < group.values
+
+  load_word(bytes[block * shape.bytes..], shape.bytes)
 }
 
 fn digits_to_words(group: Group, shape: Shape, digits: [Digit], edit bytes: [u8]) -> Size {
