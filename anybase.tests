@@ -25,6 +25,12 @@ test "an error is located at the end of the longest stream" {
   }
 }
 
+test "a stream that's too long for its offsets is refused, and doesn't panic" {
+  var decoder = Decoder { reader: Reader { codec: Codec("01"), offset: Int.max_value() - 3 } }
+  expect decoder.push("010") == []
+  expect decoder.push("1") fails DecodeError { .. }
+}
+
 test "a line can be wider than any list" {
   codec = Codec("01", Options { line_width: Int.max_value() })
   var encoder = Encoder { codec, column: Int.max_value() - 3 }
