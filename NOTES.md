@@ -21,4 +21,5 @@
 - Of several problems in a text, the first that can be seen while reading from the start is reported. A bad character inside a block is reported in place of that block.
 - A line break goes only between lines, so the text never ends with one. Decoding doesn't check where the breaks fall.
 - A `push` that fails returns none of that chunk's bytes, and the decoder then fails in the same way on every later call.
+- A chunk that would take a stream past 2^63 - 1 bytes isn't read, and fails as `too_long`.
 - A predicted length that doesn't fit in an Int fails with `TooLong`.

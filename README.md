@@ -70,7 +70,7 @@ These hold for every alphabet, limit and option, of the calls that you make. The
 
 The proofs stop here:
 - They assume the claims of Stet's standard library and of `big`, and that memory doesn't run out. They don't limit time or memory, so a huge `max_block_bytes` can still use up either.
-- One rule is checked on every call: `Decoder.push` panics if a stream would pass 2^63 - 1 bytes, since an offset wouldn't fit in an Int. `decode` is proved never to get there.
+- What they say of a stream's error holds for its first 2^63 - 1 bytes, which is as far as an offset can count. `Decoder.push` refuses any more.
 
 ## What's only tested
 - That the definitions say what this page does. The claims also share a few lines with the code: which layouts are like base 32 and 64, which characters the options make separators, and reading a block's two sizes from the table of widths.

@@ -28,7 +28,11 @@ test "an error is located at the end of the longest stream" {
 test "a stream that's too long for its offsets is refused, and doesn't panic" {
   var decoder = Decoder { reader: Reader { codec: Codec("01"), offset: Int.max_value() - 3 } }
   expect decoder.push("010") == []
-  expect decoder.push("1") fails DecodeError { .. }
+  error = DecodeError { offset: Int.max_value(), problem: :too_long }
+  expect decoder.push("1") fails error
+  expect decoder.push("") fails error
+  expect decoder.finish() fails error
+  expect "{error}" == "the text is longer than 9223372036854775807 bytes"
 }
 
 test "a line can be wider than any list" {

@@ -9,6 +9,7 @@ pub type Problem =
   | not_utf8
   | impossible_block   // No bytes give this block's symbols.
   | impossible_length  // No ending has this many symbols, so some may have been lost or added.
+  | too_long           // A stream has more bytes than an offset can count.
 
 DecodeError is Shown {
   fn text(self) -> Text {
@@ -17,6 +18,7 @@ DecodeError is Shown {
       :not_utf8 => "the text isn't UTF-8 at byte {@offset}"
       :impossible_block => "no input gives the block at byte {@offset}"
       :impossible_length => "the last block, at byte {@offset}, has an impossible length"
+      :too_long => "the text is longer than {@offset} bytes"
     }
   }
 }
@@ -59,6 +61,7 @@ type Reader {
   claim are_digits(@codec.layout.radix, @pending)
 
 pub fn Codec.decoder(self) -> Decoder {
+  claim result.pushed_size() == 0
   claim every text: List<u8> {
     result.error_after(text) == @error_in(text)
       and result.digits_after(text) == @alphabet.digits_in(text)
@@ -69,14 +72,16 @@ pub fn Codec.decoder(self) -> Decoder {
 
 // Returns the bytes of each block that this chunk completes. It may end inside a character.
 pub fn Decoder.push(edit self, chunk: [u8]) -> List<u8> fails DecodeError {
-  require @reader.has_room(@reader.partial_char.size + chunk.size),
-    "a text's offsets have to fit in an Int"
-
   spec layout = (old @reader).codec.layout.value
+  spec size = (old self).pushed_size() + chunk.size
 
   claim never panics
   claim terminates
-  claim every later: List<u8> { @error_after(later) == (old self).error_after(chunk + later) }
+  claim if size <= Int.max_value() {
+    every later: List<u8> { @error_after(later) == (old self).error_after(chunk + later) }
+  }
+
+  claim if succeeds { @pushed_size() == size and size <= Int.max_value() }
   claim if old @error is some(error) { fails error }
   claim if fails error {
     @error == error and every later: List<u8> { @error_after(later) == error.refusal() }
@@ -89,7 +94,9 @@ pub fn Decoder.push(edit self, chunk: [u8]) -> List<u8> fails DecodeError {
   }
 
   if @error is some(error) { fail error }
-  (if @reader.partial_char.is_empty() {
+  (if @reader.offset > Int.max_value() - @reader.partial_char.size - chunk.size {
+    fail DecodeError { offset: Int.max_value(), problem: :too_long }
+  } else if @reader.partial_char.is_empty() {
     @reader.read(chunk)
   } else {
     @reader.read(concat([@reader.partial_char, chunk]))
@@ -113,8 +120,6 @@ pub fn Decoder.finish(take self) -> List<u8> fails DecodeError {
   if @error is some(error) { fail error }
   @reader.finish()
 }
-
-fn Reader.has_room(self, size: Size) -> Bool { @offset <= Int.max_value() - size }
 
 fn Reader.finish(self) -> List<u8> fails DecodeError {
   proved require @is_waiting()
@@ -149,6 +154,7 @@ fn Reader.read(edit self, text: [u8]) -> List<u8> fails DecodeError {
     every later: List<u8> { codec.first_error(start, text + later) == error.refusal() }
   }
 
+  claim if succeeds { @offset + @partial_char.size == start.offset + text.size }
   claim if succeeds {
     @is_waiting() and is_whole(codec.layout.value, result) and every later: List<u8> {
       codec.first_error(start, text + later)
@@ -163,7 +169,8 @@ fn Reader.read(edit self, text: [u8]) -> List<u8> fails DecodeError {
   var bytes = List<u8>(), rest = text
   loop {
     decreases rest.size
-    invariant @has_room(rest.size), @has_no_block(), is_whole(codec.layout.value, bytes)
+    invariant @offset + rest.size == start.offset + text.size
+    invariant @has_no_block(), is_whole(codec.layout.value, bytes)
     invariant every later: List<u8> {
       codec.first_error(start, text + later) == codec.first_error(@progress(), rest + later)
     }

@@ -30,6 +30,9 @@ pub spec fn Encoder.text_after(self, later: [u8]) -> [u8] {
   @codec.laid_out(input_digits(@codec.layout.value, @pending + later), @column)
 }
 
+// The number of bytes that a decoder has been given, if it hasn't failed.
+pub spec fn Decoder.pushed_size(self) -> Int { @reader.offset + @reader.partial_char.size }
+
 // What's first wrong with a decoder's text, if `later` is the rest of it.
 pub spec fn Decoder.error_after(self, later: [u8]) -> Refusal? {
   if @error is some(error) { return error.refusal() }

@@ -70,6 +70,7 @@ fn decode_in_chunks(codec: Codec, text: [u8], sizes: [Size]) -> List<u8>? fails 
   for size in sizes {
     invariant decoder.error_after(rest) == codec.error_in(text)
     invariant decoder.has_given(codec, text, bytes, rest)
+    invariant decoder.pushed_size() + rest.size == text.size
 
     chunk = rest.first_items(size)
     prove rest == chunk + rest[chunk.size..]
