@@ -1,6 +1,7 @@
 #!/bin/sh
-# Adds the package to a new program, which proves the round trip for itself. A proof can pass here
-# and fail there, where the prover may see less of the standard library. Run it from the top folder.
+# Adds the package to a new program, which proves for itself the round trip, and then that no call
+# can panic. A proof can pass here and fail there, where the prover may see less of the package and
+# the standard library. Run it from the top folder.
 set -e
 
 package=$PWD
@@ -27,3 +28,6 @@ END
 
 stet prove --thorough
 test "$(stet run src/main.stet)" = true
+
+sed 's|^import anybase|import you/anybase|' "$package/strict/main.stet" > src/main.stet
+stet release
