@@ -66,15 +66,15 @@ These hold for every alphabet, limit and option, of the calls that you make. The
 - **The block wastes the least.** No size within the limit takes fewer symbols per byte. With up to 256 symbols, no width could be a symbol narrower.
 - **Lengths are right.** `symbol_count` and `encoded_length` are those of the real text. The text never exceeds `max_encoded_size`, and reaches it if all symbols have the same size. The decoded bytes never exceed `max_decoded_size`, and reach it with up to 256 symbols.
 - **An alphabet is accepted** just when it has at least two symbols, none twice, and none that's a separator.
-- **Nothing panics,** and making a codec, encoding and decoding always end, whatever the text.
+- **Nothing panics,** and making a codec, encoding and decoding always end, whatever the text. So a program with `must not panic` can make any of these calls.
 
 The proofs stop here:
 - They assume the claims of Stet's standard library and of `big`, and that memory doesn't run out. They don't limit time or memory, so a huge `max_block_bytes` can still use up either.
 - What they say of a stream's error holds for its first 2^63 - 1 bytes, which is as far as an offset can count. `Decoder.push` refuses any more.
 
 ## What's only tested
-- That the definitions say what this page does. The claims also share a few lines with the code: which layouts are like base 32 and 64, which characters the options make separators, and reading a block's two sizes from the table of widths.
+- That the definitions say what this page does. The claims also share one line with the code: which characters the options make separators.
 - That `max_decoded_size` is at most 2 too large above 256 symbols.
 - Which `AlphabetError` is given, `symbols()`, the errors' messages, and the demo.
 
-The tests compare the package with a slow model that encodes and decodes, on generated alphabets of up to 5,000 symbols and a few of up to 300,000, with generated limits, separators, chunks and damage. Each error's problem and offset has to be the model's. They also try every short text in a small alphabet, and an alphabet of every Unicode character. test/demo.sh streams 20 MB through the demo, and compares it with the system's `base64` and `base32`. slow/importer.sh, which you run by hand, checks that the proofs also pass in a program that imports the package.
+The tests compare the package with a slow model that encodes and decodes, on generated alphabets of up to 5,000 symbols and a few of up to 300,000, with generated limits, separators, chunks and damage. Each error's problem and offset has to be the model's. They also try every short text in a small alphabet, and an alphabet of every Unicode character. test/demo.sh streams 20 MB through the demo, and compares it with the system's `base64` and `base32`. slow/importer.sh, which you run by hand, checks that the proofs also pass in a program that imports the package, and releases strict/main.stet as one.

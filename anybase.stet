@@ -123,10 +123,10 @@ pub fn Codec.keeps_order(self) -> Bool {
 }
 
 // The number of bytes in a whole block.
-pub fn Codec.block_bytes(self) -> Size { @layout.block_bytes() }
+pub fn Codec.block_bytes(self) -> Size { @layout.block_bytes }
 
 // The number of symbols that a whole block becomes.
-pub fn Codec.block_symbols(self) -> Size { @layout.block_symbols() }
+pub fn Codec.block_symbols(self) -> Size { @layout.block_symbols }
 
 fn Codec.shape(self) -> Shape { Shape { bytes: @block_bytes(), digits: @block_symbols() } }
 

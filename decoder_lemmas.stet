@@ -16,7 +16,8 @@ spec fn Reader.has_no_block(self) -> Bool {
 
 spec fn Reader.is_waiting(self) -> Bool { @has_no_block() and is_partial_char(@partial_char) }
 
-spec fn Reader.has_room(self, size: Int) -> Bool { @offset + size <= Int.max_value() }
+// `Int.max_value()` is an ordinary function, which a `proved require` can't reach (see `Layout`).
+spec fn Reader.has_room(self, size: Int) -> Bool { @offset + size < 1 << 63 }
 
 spec fn is_partial_char(text: [u8]) -> Bool {
   text.size == 0 or (text.size <= 3 and not utf8_whole(text, 0))

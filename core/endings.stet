@@ -19,18 +19,18 @@ import ./layout { Layout }
 import ./numerals { are_digits, same_value_same_digits, value, value_is_bounded, value_of_first }
 
 pub fn write(layout: Layout, base: Base, ending: [u8]) -> List<Digit> {
-  require 1 <= ending.size < layout.block_bytes()
+  require 1 <= ending.size < layout.block_bytes
   proved require base.radix == layout.radix
 
   claim result == block_digits(layout, ending)
 
   width = layout.widths[ending.size]
   proof block_has_number(layout, ending)
-  if layout.is_bit_packed() {
+  if layout.is_bit_packed {
     var block = copy ending
-    block.grow_to(layout.block_bytes(), 0)
+    block.grow_to(layout.block_bytes, 0)
     proof block_has_number(layout, block)
-    var digits = digits_of(base, block, layout.block_symbols())
+    var digits = digits_of(base, block, layout.block_symbols)
     proof packed_digits_are_cut(layout, ending, block, digits)
     digits.truncate(width)
     return digits
@@ -52,7 +52,7 @@ pub fn read(layout: Layout, base: Base, digits: [Digit]) -> List<u8>? {
   proved require base.radix == layout.radix
 
   claim if result is some(ending) {
-    ending.size < layout.block_bytes() and layout.widths[ending.size] == digits.size
+    ending.size < layout.block_bytes and layout.widths[ending.size] == digits.size
   }
 
   claim if are_digits(layout.radix, digits) {
@@ -64,26 +64,26 @@ pub fn read(layout: Layout, base: Base, digits: [Digit]) -> List<u8>? {
   }
 
   longest = try layout.longest_in(digits.size)
-  ending = try if layout.is_bit_packed() {
+  ending = try if layout.is_bit_packed {
     read_packed(layout, base, digits, longest)
   } else {
     read_marked(layout, base, digits, longest)
   }
 
-  is_possible = ending.size < layout.block_bytes() and layout.widths[ending.size] == digits.size
+  is_possible = ending.size < layout.block_bytes and layout.widths[ending.size] == digits.size
   if is_possible { ending } else { none }
 }
 
 fn read_packed(layout: Layout, base: Base, digits: [Digit], size: Size) -> List<u8>? {
-  proved require base.radix == layout.radix, layout.is_bit_packed()
-  proved require 1 <= size <= layout.block_bytes(), layout.widths[size] == digits.size
+  proved require base.radix == layout.radix, layout.is_bit_packed
+  proved require 1 <= size <= layout.block_bytes, layout.widths[size] == digits.size
 
   claim if are_digits(layout.radix, digits) { is_source(layout, digits, result) }
 
   var block = copy digits
   proof spare_bits_fill_the_width(layout, size)
-  block.grow_to(layout.block_symbols(), 0)
-  decoded = bytes_of(base, block, layout.block_bytes())
+  block.grow_to(layout.block_symbols, 0)
+  decoded = bytes_of(base, block, layout.block_bytes)
   proof if are_digits(layout.radix, digits) {
     packed_block_is_read(layout, digits, size, block, decoded)
   }
@@ -93,8 +93,8 @@ fn read_packed(layout: Layout, base: Base, digits: [Digit], size: Size) -> List<
 }
 
 fn read_marked(layout: Layout, base: Base, digits: [Digit], longest: Size) -> List<u8>? {
-  proved require base.radix == layout.radix, not layout.is_bit_packed()
-  proved require 1 <= longest <= layout.block_bytes(), layout.widths[longest] == digits.size
+  proved require base.radix == layout.radix, not layout.is_bit_packed
+  proved require 1 <= longest <= layout.block_bytes, layout.widths[longest] == digits.size
   proved require not layout.widths[longest + 1..].has(digits.size)
 
   claim if are_digits(layout.radix, digits) { is_source(layout, digits, result) }

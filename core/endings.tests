@@ -30,7 +30,7 @@ test "exactly the texts that can be written are read" {
   for (radix, limit) in [(3, 8), (8, 8), (10, 8), (64, 2), (64, 3), (85, 4), (300, 40), (4096, 8)] {
     layout = Layout(radix, limit)
     base = Base(radix)
-    for width in 1..=layout.block_symbols() {
+    for width in 1..=layout.block_symbols {
       if radix.pow(width) > 10_000 { break }
       var accepted = 0
       for number in 0..radix.pow(width) {
@@ -40,7 +40,7 @@ test "exactly the texts that can be written are read" {
         accepted += 1
       }
 
-      is_one_byte = layout.block_bytes() > 1 and width == layout.widths[1]
+      is_one_byte = layout.block_bytes > 1 and width == layout.widths[1]
       expect accepted == if is_one_byte { 256 } else { 0 }
     }
   }
@@ -48,7 +48,7 @@ test "exactly the texts that can be written are read" {
 
 test "reading undoes writing" (radix: Radix, bytes: List<u8>) {
   layout = Layout(radix, 24)
-  for size in 1..min(layout.block_bytes(), bytes.size + 1) {
+  for size in 1..min(layout.block_bytes, bytes.size + 1) {
     expect read(layout, Base(radix), write(layout, Base(radix), bytes[..size])) == bytes[..size]
   }
 }

@@ -54,9 +54,9 @@ proof fn padded_numbers_agree(
   digits: [Int],
   row: [Int],
 ) {
-  require layout.is_bit_packed(), ending.size >= 1, are_digits(layout.radix, digits)
-  require is_padded(ending, block), block.size == layout.block_bytes()
-  require is_padded(digits, row), row.size == layout.block_symbols()
+  require layout.is_bit_packed, ending.size >= 1, are_digits(layout.radix, digits)
+  require is_padded(ending, block), block.size == layout.block_bytes
+  require is_padded(digits, row), row.size == layout.block_symbols
   require digits.size == layout.widths[ending.size]
 
   claim (block_digits(layout, ending) == digits) == (value(layout.radix, row) == value(256, block))
@@ -69,9 +69,9 @@ proof fn padded_numbers_agree(
 }
 
 proof fn packed_digits_are_cut(layout: Layout, ending: [u8], block: [u8], row: [Int]) {
-  require layout.is_bit_packed(), ending.size >= 1
-  require is_padded(ending, block), block.size == layout.block_bytes()
-  require row.size == layout.block_symbols(), are_digits(layout.radix, row)
+  require layout.is_bit_packed, ending.size >= 1
+  require is_padded(ending, block), block.size == layout.block_bytes
+  require row.size == layout.block_symbols, are_digits(layout.radix, row)
   require value(layout.radix, row) == value(256, block)
 
   claim layout.widths[ending.size] <= row.size
@@ -91,10 +91,10 @@ proof fn packed_block_is_read(
   row: [Int],
   decoded: List<u8>?,
 ) {
-  require layout.is_bit_packed(), 1 <= size <= layout.block_bytes()
+  require layout.is_bit_packed, 1 <= size <= layout.block_bytes
   require digits.size == layout.widths[size], are_digits(layout.radix, digits)
-  require is_padded(digits, row), row.size == layout.block_symbols()
-  require holds_number(decoded, layout.block_bytes(), value(layout.radix, row))
+  require is_padded(digits, row), row.size == layout.block_symbols
+  require holds_number(decoded, layout.block_bytes, value(layout.radix, row))
 
   claim if decoded is some(block) and is_padded(block[..size], block) {
     block_digits(layout, block[..size]) == digits
@@ -110,7 +110,7 @@ proof fn packed_block_is_read(
     }
   } by {
     packed_widths_differ(layout, ending.size, size)
-    padded = ending + repeated_byte(0, layout.block_bytes() - size)
+    padded = ending + repeated_byte(0, layout.block_bytes - size)
     padded_numbers_agree(layout, ending, padded, digits, row)
     value_is_bounded(256, padded)
     if decoded is some(block) { same_value_same_digits(256, block, padded) }
@@ -118,7 +118,7 @@ proof fn packed_block_is_read(
 }
 
 proof fn marked_block_is_read(layout: Layout, digits: [Int], longest: Int, decoded: List<u8>?) {
-  require not layout.is_bit_packed(), 1 <= longest <= layout.block_bytes()
+  require not layout.is_bit_packed, 1 <= longest <= layout.block_bytes
   require digits.size == layout.widths[longest], are_digits(layout.radix, digits)
   require every longer in longest + 1..layout.widths.size { layout.widths[longer] != digits.size }
   require holds_number(decoded, longest + 1, value(layout.radix, digits))

@@ -18,17 +18,17 @@ pub spec fn input_digits(layout: Layout, bytes: [u8]) -> [Int] {
   claim are_digits(layout.radix, result), (result.size == 0) == (bytes.size == 0)
 
   if bytes.size == 0 { return [] }
-  size = min(bytes.size, layout.block_bytes())
+  size = min(bytes.size, layout.block_bytes)
   block_digits(layout, bytes[..size]) + input_digits(layout, bytes[size..])
 }
 
-pub spec fn is_whole(layout: Layout, bytes: [u8]) -> Bool { bytes.size % layout.block_bytes() == 0 }
+pub spec fn is_whole(layout: Layout, bytes: [u8]) -> Bool { bytes.size % layout.block_bytes == 0 }
 
 // The digits of one whole block, or of an ending.
 pub spec fn block_digits(layout: Layout, block: [u8]) -> [Int] {
   opaque
 
-  require block.size <= layout.block_bytes()
+  require block.size <= layout.block_bytes
 
   claim result.size == layout.widths[block.size], are_digits(layout.radix, result)
 
@@ -38,9 +38,9 @@ pub spec fn block_digits(layout: Layout, block: [u8]) -> [Int] {
 pub spec fn block_number(layout: Layout, block: [u8]) -> Int {
   opaque
 
-  require block.size <= layout.block_bytes()
+  require block.size <= layout.block_bytes
 
-  if layout.is_bit_packed() { return value(256, block) * spare_values(layout, block.size) }
+  if layout.is_bit_packed { return value(256, block) * spare_values(layout, block.size) }
   marked_number(longest_like(layout, block.size), block)
 }
 
@@ -49,32 +49,36 @@ pub spec fn marked_number(longest: Int, block: [u8]) -> Int {
   inputs_between(block.size, longest) + value(256, block)
 }
 
-// The longest length that has the same width as this one.
+// The longest length that has the same width as this one. `find_last` would be shorter, but a
+// `proved require` reaches this, so it can't call an ordinary function (see `Layout`).
 pub spec fn longest_like(layout: Layout, size: Int) -> Int {
   opaque
 
-  require 0 <= size <= layout.block_bytes()
+  decreases layout.block_bytes - size
+  require 0 <= size <= layout.block_bytes
 
-  claim size <= result <= layout.block_bytes(), layout.widths[result] == layout.widths[size]
+  claim size <= result <= layout.block_bytes, layout.widths[result] == layout.widths[size]
   claim every longer in result + 1..layout.widths.size {
     layout.widths[longer] != layout.widths[size]
+  } by {
+    widths_rise(layout.radix, result, result + 1)
+    widths_rise(layout.radix, result + 1, longer)
   }
 
-  layout.widths.find_last(layout.widths[size]) else size
+  if size == layout.block_bytes or layout.widths[size + 1] != layout.widths[size] { return size }
+  longest_like(layout, size + 1)
 }
 
 // Multiplying by this puts a bit-packed ending's spare zero bits last.
 pub spec fn spare_values(layout: Layout, size: Int) -> Int {
   opaque
 
-  require 0 <= size <= layout.block_bytes()
+  require 0 <= size <= layout.block_bytes
 
   Int(2).power(layout.radix.trailing_zeros() * layout.widths[size] - 8 * size)
 }
 
-pub spec fn is_ending(layout: Layout, bytes: [u8]) -> Bool {
-  1 <= bytes.size < layout.block_bytes()
-}
+pub spec fn is_ending(layout: Layout, bytes: [u8]) -> Bool { 1 <= bytes.size < layout.block_bytes }
 
 // Whether some ending gives these digits.
 pub spec fn spells_ending(layout: Layout, digits: [Int]) -> Bool {
@@ -86,8 +90,8 @@ pub spec fn spells_ending(layout: Layout, digits: [Int]) -> Bool {
 }
 
 pub spec fn starts_with_block(layout: Layout, digits: [Int]) -> Bool {
-  digits.size >= layout.block_symbols()
-    and value(layout.radix, digits[..layout.block_symbols()]) < Int(256).power(layout.block_bytes())
+  digits.size >= layout.block_symbols
+    and value(layout.radix, digits[..layout.block_symbols]) < Int(256).power(layout.block_bytes)
 }
 
 // What follows the whole blocks that some digits start with.
@@ -97,25 +101,25 @@ pub spec fn leftover(layout: Layout, digits: [Int]) -> [Int] {
   claim result.size <= digits.size, not starts_with_block(layout, result)
 
   if not starts_with_block(layout, digits) { return digits }
-  leftover(layout, digits[layout.block_symbols()..])
+  leftover(layout, digits[layout.block_symbols..])
 }
 
 // The leftover digits have a whole block's width, and aren't an ending that's that wide.
 pub spec fn is_impossible(layout: Layout, left: [Int]) -> Bool {
-  left.size > layout.block_symbols()
-    or (left.size == layout.block_symbols() and not spells_ending(layout, left))
+  left.size > layout.block_symbols
+    or (left.size == layout.block_symbols and not spells_ending(layout, left))
 }
 
 // A block's number always fits in its width.
 pub proof fn block_has_number(layout: Layout, block: [u8]) {
-  require 1 <= block.size <= layout.block_bytes()
+  require 1 <= block.size <= layout.block_bytes
 
   claim 0 <= block_number(layout, block) < layout.radix.power(layout.widths[block.size])
   claim value(layout.radix, block_digits(layout, block)) == block_number(layout, block)
-  claim if block.size == layout.block_bytes() { block_number(layout, block) == value(256, block) }
+  claim if block.size == layout.block_bytes { block_number(layout, block) == value(256, block) }
 
   value_is_bounded(256, block)
-  if layout.is_bit_packed() {
+  if layout.is_bit_packed {
     spare_bits_fill_the_width(layout, block.size)
   } else {
     shared_width_has_room(layout.radix, block.size, longest_like(layout, block.size))
@@ -126,7 +130,7 @@ pub proof fn block_has_number(layout: Layout, block: [u8]) {
 
 // A block's digits are the only ones of their width that have its number.
 pub proof fn number_gives_digits(layout: Layout, block: [u8], digits: [Int]) {
-  require 1 <= block.size <= layout.block_bytes(), are_digits(layout.radix, digits)
+  require 1 <= block.size <= layout.block_bytes, are_digits(layout.radix, digits)
 
   claim (block_digits(layout, block) == digits)
     == (digits.size == layout.widths[block.size]
@@ -139,44 +143,44 @@ pub proof fn number_gives_digits(layout: Layout, block: [u8], digits: [Int]) {
 }
 
 pub proof fn spare_bits_fill_the_width(layout: Layout, size: Int) {
-  require layout.is_bit_packed(), 1 <= size <= layout.block_bytes()
+  require layout.is_bit_packed, 1 <= size <= layout.block_bytes
 
   spec spare = spare_values(layout, size)
   spec width = layout.widths[size]
 
   claim spare >= 1, Int(256).power(size) * spare == layout.radix.power(width)
-  claim width <= layout.block_symbols()
-  claim layout.radix.power(layout.block_symbols() - width) * spare
-    == Int(256).power(layout.block_bytes() - size)
+  claim width <= layout.block_symbols
+  claim layout.radix.power(layout.block_symbols - width) * spare
+    == Int(256).power(layout.block_bytes - size)
 
   bits = layout.radix.trailing_zeros()
-  dropped = layout.block_symbols() - width
+  dropped = layout.block_symbols - width
   shift_is_power(bits)
-  widths_rise(layout.radix, size, layout.block_bytes())
+  widths_rise(layout.radix, size, layout.block_bytes)
   shared_width_has_room(layout.radix, size, size)
   power_of_power(2, bits, width)
   power_of_power(2, 8, size)
   power_grows_with_exponent(2, bits * width, 8 * size)
   power_of_sum(2, 8 * size, bits * width - 8 * size)
   power_of_power(2, bits, dropped)
-  power_of_power(2, 8, layout.block_bytes() - size)
+  power_of_power(2, 8, layout.block_bytes - size)
   power_of_sum(2, bits * dropped, bits * width - 8 * size)
 }
 
 // In a bit-packed layout, no two lengths share a width.
 pub proof fn packed_widths_differ(layout: Layout, a: Int, b: Int) {
-  require layout.is_bit_packed(), 0 <= a <= layout.block_bytes(), 0 <= b <= layout.block_bytes()
+  require layout.is_bit_packed, 0 <= a <= layout.block_bytes, 0 <= b <= layout.block_bytes
 
   claim if layout.widths[a] == layout.widths[b] { a == b }
 
-  spare_bits_fill_the_width(layout, layout.block_bytes())
-  packed_has_few_symbols(layout.radix, layout.block_bytes())
+  spare_bits_fill_the_width(layout, layout.block_bytes)
+  packed_has_few_symbols(layout.radix, layout.block_bytes)
   widths_rise(layout.radix, min(a, b), max(a, b))
 }
 
 // No two blocks or endings have the same digits.
 pub proof fn blocks_differ(layout: Layout, a: [u8], b: [u8]) {
-  require 1 <= a.size <= b.size <= layout.block_bytes()
+  require 1 <= a.size <= b.size <= layout.block_bytes
   require block_digits(layout, a) == block_digits(layout, b)
 
   claim a == b
@@ -184,7 +188,7 @@ pub proof fn blocks_differ(layout: Layout, a: [u8], b: [u8]) {
   block_has_number(layout, a)
   block_has_number(layout, b)
   prove layout.widths[a.size] == layout.widths[b.size]
-  if layout.is_bit_packed() {
+  if layout.is_bit_packed {
     packed_widths_differ(layout, a.size, b.size)
     spare_bits_fill_the_width(layout, a.size)
   } else {
@@ -215,7 +219,7 @@ pub proof fn input_join(layout: Layout, a: [u8], b: [u8]) {
   claim input_digits(layout, a + b) == input_digits(layout, a) + input_digits(layout, b)
   claim is_whole(layout, a + b) == is_whole(layout, b)
 
-  size = layout.block_bytes()
+  size = layout.block_bytes
   if a.size > 0 { input_join(layout, a[size..], b) }
 }
 
@@ -228,7 +232,7 @@ pub proof fn agreeing_blocks(
   count: Int,
 ) {
   decreases count
-  require shape.bytes == layout.block_bytes(), shape.digits == layout.block_symbols()
+  require shape.bytes == layout.block_bytes, shape.digits == layout.block_symbols
   require count >= 0, count * shape.bytes <= bytes.size, count * shape.digits <= digits.size
   require every block in 0..count { shape.agrees(layout.radix, bytes, digits, block) }
 
@@ -249,7 +253,7 @@ pub proof fn agreeing_blocks(
 }
 
 pub proof fn blocks_have_room(layout: Layout, shape: Shape, bytes: [u8]) {
-  require shape.bytes == layout.block_bytes(), shape.digits == layout.block_symbols()
+  require shape.bytes == layout.block_bytes, shape.digits == layout.block_symbols
 
   claim every block in 0..bytes.size / shape.bytes {
     shape.bytes_value(bytes, block) < layout.radix.power(shape.digits)
@@ -264,7 +268,7 @@ pub proof fn blocks_are_not_left(layout: Layout, bytes: [u8], later: [Int]) {
 
   claim leftover(layout, input_digits(layout, bytes) + later) == leftover(layout, later)
 
-  size = layout.block_bytes()
+  size = layout.block_bytes
   if bytes.size > 0 {
     block_has_number(layout, bytes[..size])
     value_is_bounded(256, bytes[..size])
@@ -277,7 +281,7 @@ pub proof fn leftover_join(layout: Layout, a: [Int], b: [Int]) {
 
   claim leftover(layout, a + b) == leftover(layout, leftover(layout, a) + b)
 
-  width = layout.block_symbols()
+  width = layout.block_symbols
   if starts_with_block(layout, a) { leftover_join(layout, a[width..], b) }
 }
 
@@ -286,7 +290,7 @@ pub proof fn leftover_grows_or_goes(layout: Layout, left: [Int], more: [Int]) {
   require not starts_with_block(layout, left)
 
   claim leftover(layout, left + more) == left + more
-    or (left.size < layout.block_symbols() and leftover(layout, left + more).size < more.size)
+    or (left.size < layout.block_symbols and leftover(layout, left + more).size < more.size)
 }
 
 // What `Base` claims of reading blocks leaves just the leftover digits.
@@ -299,7 +303,7 @@ pub proof fn blocks_were_read(
 ) {
   spec room = digits.size / shape.digits
 
-  require shape.bytes == layout.block_bytes(), shape.digits == layout.block_symbols()
+  require shape.bytes == layout.block_bytes, shape.digits == layout.block_symbols
   require 0 <= count <= room, bytes.size == room * shape.bytes
   require shape.was_read(layout.radix, bytes, digits[..room * shape.digits], count)
 
@@ -321,8 +325,8 @@ pub proof fn inputs_differ(layout: Layout, a: [u8], b: [u8]) {
 
   claim a == b
 
-  size = layout.block_bytes()
-  width = layout.block_symbols()
+  size = layout.block_bytes
+  width = layout.block_symbols
   if a.size > 0 {
     first_block_is_seen(layout, a)
     first_block_is_seen(layout, b)
@@ -342,8 +346,8 @@ proof fn first_block_is_seen(layout: Layout, bytes: [u8]) {
   require bytes.size >= 1
 
   spec digits = input_digits(layout, bytes)
-  spec size = layout.block_bytes()
-  spec width = layout.block_symbols()
+  spec size = layout.block_bytes
+  spec width = layout.block_symbols
 
   claim starts_with_block(layout, digits) == (bytes.size >= size)
   claim if bytes.size >= size {
@@ -359,7 +363,7 @@ proof fn first_block_is_seen(layout: Layout, bytes: [u8]) {
   } else {
     widths_rise(layout.radix, bytes.size, size)
     if digits.size == width {
-      if layout.is_bit_packed() { packed_widths_differ(layout, bytes.size, size) }
+      if layout.is_bit_packed { packed_widths_differ(layout, bytes.size, size) }
       block_has_number(layout, bytes)
       value_is_bounded(256, bytes)
     }
@@ -372,11 +376,11 @@ pub proof fn ending_is_left(layout: Layout, bytes: [u8]) {
 
   spec left = leftover(layout, input_digits(layout, bytes))
 
-  claim left.size == 0 or (spells_ending(layout, left) and left.size <= layout.block_symbols())
+  claim left.size == 0 or (spells_ending(layout, left) and left.size <= layout.block_symbols)
 
   if bytes.size > 0 {
     first_block_is_seen(layout, bytes)
-    if bytes.size >= layout.block_bytes() { ending_is_left(layout, bytes[layout.block_bytes()..]) }
+    if bytes.size >= layout.block_bytes { ending_is_left(layout, bytes[layout.block_bytes..]) }
   }
 }
 
@@ -385,7 +389,7 @@ pub proof fn input_has_width(layout: Layout, bytes: [u8]) {
 
   claim input_digits(layout, bytes).size == layout.text_width(bytes.size)
 
-  size = layout.block_bytes()
+  size = layout.block_bytes
   if bytes.size >= size { input_has_width(layout, bytes[size..]) }
 }
 
@@ -395,7 +399,7 @@ pub proof fn digits_keep_order(layout: Layout, a: [u8], b: [u8]) {
 
   claim input_digits(layout, a) < input_digits(layout, b)
 
-  size = min(a.size, layout.block_bytes())
+  size = min(a.size, layout.block_bytes)
   if a[..size] == b[..size] {
     less_past(a, b, size)
     digits_keep_order(layout, a[size..], b[size..])
@@ -406,7 +410,7 @@ pub proof fn digits_keep_order(layout: Layout, a: [u8], b: [u8]) {
 }
 
 proof fn block_keeps_order(layout: Layout, a: [u8], b: [u8]) {
-  require 1 <= a.size <= layout.block_bytes(), a.size == b.size, a.less(b)
+  require 1 <= a.size <= layout.block_bytes, a.size == b.size, a.less(b)
 
   claim block_digits(layout, a) < block_digits(layout, b)
 
@@ -414,7 +418,7 @@ proof fn block_keeps_order(layout: Layout, a: [u8], b: [u8]) {
   big_endian_order(a, b)
   value_is_big_endian(a)
   value_is_big_endian(b)
-  if layout.is_bit_packed() { spare_bits_fill_the_width(layout, a.size) }
+  if layout.is_bit_packed { spare_bits_fill_the_width(layout, a.size) }
   prove block_number(layout, a) < block_number(layout, b)
   block_has_number(layout, a)
   block_has_number(layout, b)

@@ -7,41 +7,54 @@ pub type Radix = Int where 2 <= it <= 0x11_0000
 
 pub type BlockLimit = Int where it >= 1
 
-// `widths[n]` is the number of symbols for n bytes. The last entry is for a whole block, and the
-// others are for the short endings.
-pub type Layout { pub readonly radix: Radix, pub readonly widths: List<Size> }
-  where widths.size >= 2
+pub type Layout {
+  pub readonly radix: Radix,
+
+  // `widths[n]` is the number of symbols for n bytes. The last entry is for a whole block, and the
+  // others are for the short endings.
+  pub readonly widths: List<Size>,
+
+  // The rest follow from those. They're fields so that a `proved require` can name them. If one
+  // reaches an ordinary function, an importer with `must not panic` can't rely on it.
+  pub readonly block_bytes: Size,
+  pub readonly block_symbols: Size,
+
+  // Whether a block's symbols hold exactly its bits, as in base 16, 32 and 64.
+  pub readonly is_bit_packed: Bool,
+} where block_bytes >= 1, widths.size == block_bytes + 1, block_symbols == widths[block_bytes]
+  claim @is_bit_packed
+    == (@radix.is_power_of_two() and @radix.trailing_zeros() * @block_symbols == 8 * @block_bytes)
   claim every bytes in 0..@widths.size { @widths[bytes] == width_for(@radix, bytes) }
   claim every bytes in 1..@widths.size {
     bytes <= 3 * @widths[bytes] and @widths[bytes] <= 8 * bytes
   }
 
 pub fn Layout.new(radix: Radix, max_block_bytes: BlockLimit) -> Layout {
-  claim result.radix == radix, result.block_bytes() <= max_block_bytes
+  claim result.radix == radix, result.block_bytes <= max_block_bytes
 
   // No size within the limit takes fewer symbols per byte, and each smaller size takes more.
   claim every bytes in 1..=max_block_bytes {
-    result.block_symbols() * bytes <= width_for(radix, bytes) * result.block_bytes()
+    result.block_symbols * bytes <= width_for(radix, bytes) * result.block_bytes
   }
 
-  claim every bytes in 1..result.block_bytes() {
-    result.block_symbols() * bytes < width_for(radix, bytes) * result.block_bytes()
+  claim every bytes in 1..result.block_bytes {
+    result.block_symbols * bytes < width_for(radix, bytes) * result.block_bytes
   }
 
   var widths = narrowest_widths(radix, max_block_bytes)
-  widths.truncate(least_wasteful(widths) + 1)
+  block_bytes = least_wasteful(widths)
+  block_symbols = widths[block_bytes]
+  widths.truncate(block_bytes + 1)
   prove every bytes in 1..widths.size {
     bytes <= 3 * widths[bytes] and widths[bytes] <= 8 * bytes
   } by {
     width_is_bounded(radix, bytes)
   }
 
-  Layout { radix, widths }
+  is_bit_packed =
+    radix.is_power_of_two() and radix.trailing_zeros() * block_symbols == 8 * block_bytes
+  Layout { radix, widths, block_bytes, block_symbols, is_bit_packed }
 }
-
-pub fn Layout.block_bytes(self) -> Size { @widths.size - 1 }
-
-pub fn Layout.block_symbols(self) -> Size { @widths[@widths.size - 1] }
 
 // Returns the most bytes that are written in exactly this many symbols, within one block.
 pub fn Layout.longest_in(self, symbols: Size) -> Size? {
@@ -56,7 +69,7 @@ pub fn Layout.longest_in(self, symbols: Size) -> Size? {
 pub fn Layout.symbols_for(self, bytes: Size) -> Int {
   claim result == @text_width(bytes)
 
-  bytes / @block_bytes() * @block_symbols() + @widths[bytes % @block_bytes()]
+  bytes / @block_bytes * @block_symbols + @widths[bytes % @block_bytes]
 }
 
 // Returns the size of the longest input that has this many symbols, or none if no input does.
@@ -72,12 +85,7 @@ pub fn Layout.most_bytes_for(self, symbols: Size) -> Int? {
     size_follows_from_width(self, bytes)
   }
 
-  symbols / @block_symbols() * @block_bytes() + try @longest_in(symbols % @block_symbols())
-}
-
-// Whether a block's symbols hold exactly its bits, as in base 16, 32 and 64.
-pub fn Layout.is_bit_packed(self) -> Bool {
-  @radix.is_power_of_two() and @radix.trailing_zeros() * @block_symbols() == 8 * @block_bytes()
+  symbols / @block_symbols * @block_bytes + try @longest_in(symbols % @block_symbols)
 }
 
 // Gives each number of bytes in turn the narrowest width that has room for all of its values,
@@ -145,7 +153,7 @@ fn least_wasteful(widths: [Size]) -> Size {
 
 // The number of symbols in an input's whole blocks and its ending.
 pub spec fn Layout.text_width(self, bytes: Int) -> Int {
-  bytes / @block_bytes() * @block_symbols() + width_for(@radix, bytes % @block_bytes())
+  bytes / @block_bytes * @block_symbols + width_for(@radix, bytes % @block_bytes)
 }
 
 // Inputs of one length share the width of those that are a byte shorter if there's room. Otherwise
@@ -269,26 +277,27 @@ pub proof fn packed_has_few_symbols(radix: Radix, bytes: Int) {
 
 // An ending that's as wide as a block counts as one more block.
 proof fn size_follows_from_width(layout: Layout, bytes: Size) {
-  spec blocks = bytes / layout.block_bytes()
-  spec ending = bytes % layout.block_bytes()
+  spec blocks = bytes / layout.block_bytes
+  spec ending = bytes % layout.block_bytes
   spec width = layout.widths[ending]
   spec symbols = layout.text_width(bytes)
 
-  claim if width < layout.block_symbols() {
-    symbols / layout.block_symbols() == blocks and symbols % layout.block_symbols() == width
+  claim if width < layout.block_symbols {
+    symbols / layout.block_symbols == blocks and symbols % layout.block_symbols == width
   } else {
     layout.radix > 256
-      and symbols / layout.block_symbols() == blocks + 1
-      and symbols % layout.block_symbols() == 0
+      and symbols / layout.block_symbols == blocks + 1
+      and symbols % layout.block_symbols == 0
   }
 
+  claim layout.widths.has(symbols % layout.block_symbols)
   claim every other in ending + 1..layout.widths.size {
     layout.radix > 256 or layout.widths[other] > width
   } by {
     widths_rise(layout.radix, ending, other)
   }
 
-  widths_rise(layout.radix, ending, layout.block_bytes())
+  widths_rise(layout.radix, ending, layout.block_bytes)
 }
 
 proof fn fewest_digits(radix: Radix, count: Int, width: Int) {

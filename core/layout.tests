@@ -1,6 +1,6 @@
 fn block(radix: Radix, limit: BlockLimit) -> (Int, Int) {
   layout = Layout(radix, limit)
-  (layout.block_bytes(), layout.block_symbols())
+  (layout.block_bytes, layout.block_symbols)
 }
 
 test "the well-known codecs' block sizes are found" {

@@ -10,7 +10,7 @@ import ./numerals {
 
 // A block's bytes come back exactly.
 pub fn block_comes_back(layout: Layout, bytes: [u8]) -> Bool {
-  require bytes.size == layout.block_bytes()
+  require bytes.size == layout.block_bytes
 
   claim result
 
@@ -21,7 +21,7 @@ pub fn block_comes_back(layout: Layout, bytes: [u8]) -> Bool {
 
 // A block is accepted only if some bytes give exactly its digits.
 pub fn accepted_block_is_real(layout: Layout, digits: [Digit]) -> Bool {
-  require digits.size == layout.block_symbols(), digits.all(digit => digit < layout.radix)
+  require digits.size == layout.block_symbols, digits.all(digit => digit < layout.radix)
 
   claim result
 
@@ -33,7 +33,7 @@ pub fn accepted_block_is_real(layout: Layout, digits: [Digit]) -> Bool {
 
 // Two blocks' digits sort as their bytes do.
 pub fn blocks_keep_order(layout: Layout, a: [u8], b: [u8]) -> Bool {
-  require a.size == layout.block_bytes(), b.size == layout.block_bytes()
+  require a.size == layout.block_bytes, b.size == layout.block_bytes
 
   claim result
 
@@ -49,12 +49,12 @@ pub fn blocks_keep_order(layout: Layout, a: [u8], b: [u8]) -> Bool {
 }
 
 fn write_block(layout: Layout, bytes: [u8]) -> List<Digit> {
-  require bytes.size == layout.block_bytes()
+  require bytes.size == layout.block_bytes
 
-  claim result.size == layout.block_symbols(), are_digits(layout.radix, result)
+  claim result.size == layout.block_symbols, are_digits(layout.radix, result)
   claim value(layout.radix, result) == value(256, bytes)
 
-  var digits = List.filled(layout.block_symbols(), Digit(0))
+  var digits = List.filled(layout.block_symbols, Digit(0))
   shape = Shape { bytes: bytes.size, digits: digits.size }
   proof every_input_has_room(layout.radix, bytes.size)
   proof value_is_bounded(256, bytes)
@@ -64,18 +64,18 @@ fn write_block(layout: Layout, bytes: [u8]) -> List<Digit> {
 }
 
 fn read_block(layout: Layout, digits: [Digit]) -> List<u8>? {
-  require digits.size == layout.block_symbols()
+  require digits.size == layout.block_symbols
 
-  claim if result is some(bytes) { bytes.size == layout.block_bytes() }
+  claim if result is some(bytes) { bytes.size == layout.block_bytes }
   claim if are_digits(layout.radix, digits) {
     if result is some(bytes) {
       value(256, bytes) == value(layout.radix, digits)
     } else {
-      value(layout.radix, digits) >= Int(256).power(layout.block_bytes())
+      value(layout.radix, digits) >= Int(256).power(layout.block_bytes)
     }
   }
 
-  var bytes = List.filled(layout.block_bytes(), u8(0))
+  var bytes = List.filled(layout.block_bytes, u8(0))
   shape = Shape { bytes: bytes.size, digits: digits.size }
   count = Base(layout.radix).to_bytes(shape, digits, edit bytes)
   prove if are_digits(layout.radix, digits) and count == 1 {
