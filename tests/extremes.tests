@@ -26,6 +26,18 @@ test "a block can be wider than a piece" {
   expect codec.decode(codec.encode(bytes)) == bytes
 }
 
+// This relies on the limit on a test's steps, so it mustn't call `set_time_limit`.
+test "separators after an ending that's as wide as a block are passed over quickly" {
+  codec = Codec(samples.symbols(5000), Options { max_block_bytes: 1000, ignored: " " })
+  bytes = samples.noise(codec.block_bytes() - 1)
+  expect codec.symbol_count(bytes.size) == codec.block_symbols()
+
+  var decoder = codec.decoder()
+  expect decoder.push(codec.encode(bytes)) == []
+  for _ in 0..200_000 { expect decoder.push(" ") == [] }
+  expect decoder.finish() == bytes
+}
+
 test "streams that share a codec don't disturb each other" {
   codec = Codec(samples.decimal, Options { line_width: 9 })
   inputs = List.filled_by(4, i => samples.noise(50 + i, u64(i)))
