@@ -246,6 +246,9 @@ fn Reader.read_piece(edit self, piece: [u8], edit bytes: List<u8>) fails DecodeE
           + codec.alphabet.digits_in(piece)
   }
 
+  // Converting a large block is slow, so separators alone mustn't set it off.
+  claim if codec.alphabet.digits_in(piece[..size]).size == 0 { Base.to_bytes never called }
+
   scanned = @codec.alphabet.scan(piece, edit @pending)
   @convert_blocks(edit bytes)
   prove @pending == stop.pending
