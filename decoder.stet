@@ -228,7 +228,7 @@ fn could_be_completed(start: [u8]) -> Bool {
 
 // The blocks before a bad character are checked first, so that the earliest error is reported.
 fn Reader.read_piece(edit self, piece: [u8], edit bytes: List<u8>) fails DecodeError {
-  proved require is_whole(@codec.layout.value, bytes), @has_room(piece.size)
+  proved require is_whole(@codec.layout.value, bytes), @has_room(piece.size), @has_no_block()
 
   spec codec = old @codec
   spec size = codec.alphabet.readable_size(piece)
@@ -249,17 +249,20 @@ fn Reader.read_piece(edit self, piece: [u8], edit bytes: List<u8>) fails DecodeE
   // Converting a large block is slow, so separators alone mustn't set it off.
   claim if codec.alphabet.digits_in(piece[..size]).size == 0 { Base.to_bytes never called }
 
+  waiting = @pending.size
   scanned = @codec.alphabet.scan(piece, edit @pending)
-  @convert_blocks(edit bytes)
-  prove @pending == stop.pending
-  if not @pending.is_empty()
-      and @codec.alphabet.find_last_symbols(piece[..scanned], @pending.size) is some(at) {
-    proof places_shift(codec.alphabet.value, piece[..scanned], 0, @offset)
-    @pending_offset = @offset + at
-  }
+  if @pending.size > waiting {
+    @convert_blocks(edit bytes)
+    prove @pending == stop.pending
+    if not @pending.is_empty()
+        and @codec.alphabet.find_last_symbols(piece[..scanned], @pending.size) is some(at) {
+      proof places_shift(codec.alphabet.value, piece[..scanned], 0, @offset)
+      @pending_offset = @offset + at
+    }
 
-  if @has_impossible_block() {
-    fail DecodeError { offset: @pending_offset, problem: :impossible_block }
+    if @has_impossible_block() {
+      fail DecodeError { offset: @pending_offset, problem: :impossible_block }
+    }
   }
 
   @offset += scanned
