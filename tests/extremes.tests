@@ -26,6 +26,11 @@ test "a block can be wider than a piece" {
   expect codec.decode(codec.encode(bytes)) == bytes
 }
 
+test "base 16 is made at once, however high the limit" {
+  codec = Codec("0123456789abcdef", Options { max_block_bytes: 1 << 20 })
+  expect codec.encode([1, 255]) == "01ff"
+}
+
 // This relies on the limit on a test's steps, so it mustn't call `set_time_limit`.
 test "separators after an ending that's as wide as a block are passed over quickly" {
   codec = Codec(samples.symbols(5000), Options { max_block_bytes: 1000, ignored: " " })
