@@ -1,4 +1,4 @@
-import anybase { Codec, Options }
+import anybase { Codec, Options, Positive }
 import tasks
 import ./model { Model }
 import ./samples
@@ -29,6 +29,16 @@ test "a block can be wider than a piece" {
 test "base 16 is made at once, however high the limit" {
   codec = Codec("0123456789abcdef", Options { max_block_bytes: 1 << 20 })
   expect codec.encode([1, 255]) == "01ff"
+}
+
+test "so is any alphabet that can waste nothing, and it gets the model's block" (limit: Positive) {
+  for bits in 1..=8 {
+    symbols = samples.symbols(1 << bits)
+    for max_block_bytes in [limit, Int.max_value()] {
+      codec = Codec(symbols, Options { max_block_bytes })
+      expect codec.block_bytes() == Model(symbols, min(max_block_bytes, 16)).block
+    }
+  }
 }
 
 // This relies on the limit on a test's steps, so it mustn't call `set_time_limit`.
