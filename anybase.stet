@@ -36,7 +36,7 @@ pub type Positive = Int where it >= 1
 
 pub data Options {
   // The most bytes in a block. A larger limit may save symbols, but the time to make the codec, and
-  // to convert one block, grows with its square.
+  // to convert one block, grows with its square, unless there are 2, 4, 8 … or 256 symbols.
   max_block_bytes: Positive = 8,
 
   // Puts the symbols in order of their codes, so that inputs of equal length sort like their texts.

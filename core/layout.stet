@@ -44,6 +44,12 @@ pub fn Layout.new(radix: Radix, max_block_bytes: BlockLimit) -> Layout {
   var widths = narrowest_widths(radix, max_block_bytes)
   block_bytes = least_wasteful(widths)
   block_symbols = widths[block_bytes]
+  prove every bytes in widths.size..=max_block_bytes {
+    block_symbols * bytes <= width_for(radix, bytes) * block_bytes
+  } by {
+    no_size_does_better(radix, block_bytes, widths.size - 1, bytes)
+  }
+
   widths.truncate(block_bytes + 1)
   prove every bytes in 1..widths.size {
     bytes <= 3 * widths[bytes] and widths[bytes] <= 8 * bytes
@@ -90,9 +96,10 @@ pub fn Layout.most_bytes_for(self, symbols: Size) -> Int? {
 
 // Gives each number of bytes in turn the narrowest width that has room for all of its values,
 // beside those of the shorter inputs that already have that width. Two lengths can only share a
-// width if there are more than 256 symbols.
+// width if there are more than 256 symbols. It stops early at a size that no other could beat.
 fn narrowest_widths(radix: Radix, max_bytes: BlockLimit) -> List<Size> {
-  claim result.size == max_bytes + 1
+  claim 2 <= result.size <= max_bytes + 1
+  claim result.size == max_bytes + 1 or wastes_nothing(radix, result.size - 1)
   claim every bytes in 0..result.size { result[bytes] == width_for(radix, bytes) }
 
   base = Nat.from_u64(u64(radix))
@@ -128,6 +135,7 @@ fn narrowest_widths(radix: Radix, max_bytes: BlockLimit) -> List<Size> {
 
     proof fewest_digits(radix, values.value(), width)
     widths.push(width)
+    if values.compare(texts) == 0 { break }
   }
 
   widths
@@ -162,6 +170,11 @@ pub spec fn width_for(radix: Radix, bytes: Int) -> Int { allotment(radix, bytes)
 
 // How many texts of that width are taken, by this length and by the shorter ones that share it.
 pub spec fn texts_used(radix: Radix, bytes: Int) -> Int { allotment(radix, bytes).1 }
+
+// Every text of this length's width stands for an input of this length.
+spec fn wastes_nothing(radix: Radix, bytes: Int) -> Bool {
+  radix.power(width_for(radix, bytes)) == Int(256).power(bytes)
+}
 
 spec fn shares_width(radix: Radix, bytes: Int) -> Bool {
   texts_used(radix, bytes - 1) + Int(256).power(bytes) <= radix.power(width_for(radix, bytes - 1))
@@ -203,6 +216,26 @@ pub proof fn no_symbol_is_spare(radix: Radix, bytes: Int) {
   claim radix.power(width_for(radix, bytes) - 1) < Int(256).power(bytes)
 
   if bytes > 1 { no_symbol_is_spare(radix, bytes - 1) }
+}
+
+// A size that's as good as one that wastes nothing is as good as any other.
+proof fn no_size_does_better(radix: Radix, best: Int, exact: Int, other: Int) {
+  require best >= 1, exact >= 1, other >= 1, wastes_nothing(radix, exact)
+  require width_for(radix, best) * exact <= width_for(radix, exact) * best
+
+  claim width_for(radix, best) * other <= width_for(radix, other) * best
+
+  // Compare the two on an input that's a whole number of blocks of each size.
+  exact_width = width_for(radix, exact)
+  other_width = width_for(radix, other)
+  every_input_has_room(radix, other)
+  power_grows_with_base(Int(256).power(other), radix.power(other_width), exact)
+  power_of_power(256, other, exact)
+  power_of_power(256, exact, other)
+  power_of_power(radix, other_width, exact)
+  power_of_power(radix, exact_width, other)
+  power_grows_with_exponent(radix, other_width * exact, exact_width * other)
+  prove exact_width * other <= other_width * exact
 }
 
 pub proof fn widths_rise(radix: Radix, shorter: Int, longer: Int) {
