@@ -170,7 +170,7 @@ fn Reader.read(edit self, text: [u8]) -> List<u8> fails DecodeError {
   loop {
     decreases rest.size
     invariant @offset + rest.size == start.offset + text.size
-    invariant @has_no_block(), is_whole(codec.layout.value, bytes)
+    invariant @has_no_block(), is_whole(codec.layout.value, bytes)  // No block is left waiting.
     invariant every later: List<u8> {
       codec.first_error(start, text + later) == codec.first_error(@progress(), rest + later)
     }

@@ -58,7 +58,6 @@ pub fn Encoder.push(edit self, chunk: [u8]) -> Text {
     invariant @codec.wrote(written, old @column, text, @column)
 
     piece = blocks.first_items(piece_size.round_up(block_bytes))
-    proof input_join(@codec.layout.value, piece, blocks[piece.size..])
     proof text_goes_on(@codec, written, old @column, text, @column, piece)
     @write_blocks(piece, edit text)
     spec written += piece
@@ -136,7 +135,6 @@ fn Encoder.write_digits(edit self, edit text: Text) {
     line = rest.first_items(lines.width - @column)
     proof one_line(@codec, line, @column)
     proof lines_join(@codec, line, rest[line.size..], @column)
-    prove rest == line + rest[line.size..]
     @codec.alphabet.spell(line, edit text)
     @column += line.size
     rest = rest[line.size..]

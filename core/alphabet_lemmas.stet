@@ -157,8 +157,6 @@ pub proof fn symbol_is_read(alphabet: Alphabet, digit: Int) {
   spec text = alphabet.symbol_for(digit)
 
   claim alphabet.is_readable(text), alphabet.digits_in(text) == [digit]
-
-  one_char_is_read(alphabet, text, text.size)
 }
 
 pub proof fn separators_are_skipped(alphabet: Alphabet, text: [u8]) {

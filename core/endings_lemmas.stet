@@ -132,7 +132,6 @@ proof fn marked_block_is_read(layout: Layout, digits: [Int], longest: Int, decod
   } by {
     if decoded is some(marked) and marked.find_where(byte => byte != 1) is some(mark_end) {
       mark_gives_range(marked, mark_end)
-      prove longest_like(layout, longest - mark_end) == longest
       number_gives_digits(layout, marked[mark_end + 1..], digits)
     }
   }

@@ -359,7 +359,6 @@ proof fn first_block_is_seen(layout: Layout, bytes: [u8]) {
 
   if bytes.size >= size {
     block_has_number(layout, bytes[..size])
-    value_is_bounded(256, bytes[..size])
   } else {
     widths_rise(layout.radix, bytes.size, size)
     if digits.size == width {
@@ -418,7 +417,6 @@ proof fn block_keeps_order(layout: Layout, a: [u8], b: [u8]) {
   big_endian_order(a, b)
   value_is_big_endian(a)
   value_is_big_endian(b)
-  if layout.is_bit_packed { spare_bits_fill_the_width(layout, a.size) }
   prove block_number(layout, a) < block_number(layout, b)
   block_has_number(layout, a)
   block_has_number(layout, b)

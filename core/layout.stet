@@ -127,7 +127,6 @@ fn narrowest_widths(radix: Radix, max_bytes: BlockLimit) -> List<Size> {
           and width <= width_for(radix, shorter + 1)
       }
 
-      proof fewest_digits(radix, values.value(), width)
       width += 1
       texts = texts.mul(base)
       used = values
@@ -235,7 +234,7 @@ proof fn no_size_does_better(radix: Radix, best: Int, exact: Int, other: Int) {
   power_of_power(radix, other_width, exact)
   power_of_power(radix, exact_width, other)
   power_grows_with_exponent(radix, other_width * exact, exact_width * other)
-  prove exact_width * other <= other_width * exact
+  prove exact_width * other <= other_width * exact  // So the exact size takes no more symbols.
 }
 
 pub proof fn widths_rise(radix: Radix, shorter: Int, longer: Int) {
