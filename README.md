@@ -59,11 +59,11 @@ In bench/main.stet, on one core of a Xeon, ASCII alphabets encode at 250 to 600 
 These hold for every alphabet, limit and option, of the calls that you make. The laws that take several calls are in proved.stet, and the terms that the claims use are in definitions.stet and core/format.stet.
 - **All bytes come back.** `decode` gives exactly what `encode` was given, whatever its length, and whatever separators lie between its symbols.
 - **The text is the format's.** `encode` gives the symbols that the format calls for, with a break between full lines, and nothing else.
-- **No text can be forged.** `decode` accepts a text only if, apart from its separators, it's what `encode` gives for the bytes that come back.
+- **Only real encodings are accepted.** `decode` accepts a text only if, apart from its separators, it's what `encode` gives for the bytes that come back.
 - **The error is the first one.** Its problem and offset are those that `error_in` defines: the first bad block before the first bad character, or else that character, or else a bad ending. A decoder that has failed stays failed.
 - **Order is kept.** If `keeps_order()`, inputs of equal length sort like their texts' bytes. It's true just when the symbols are in ascending order, and `sortable` makes it so.
 - **Chunks don't matter.** However a stream is cut, it gives the text, the bytes or the error that one call would.
-- **The block wastes the least.** No size within the limit takes fewer symbols per byte. With up to 256 symbols, no width could be a symbol narrower.
+- **The block wastes the least.** No size within the limit takes fewer symbols per byte in this format. With up to 256 symbols, no width could be a symbol narrower. With more, making room for the endings can cost a symbol, so 4,096 symbols never get 3 bytes in 2.
 - **Lengths are right.** `symbol_count` and `encoded_length` are those of the real text. The text never exceeds `max_encoded_size`, and reaches it if all symbols have the same size. The decoded bytes never exceed `max_decoded_size`, and reach it with up to 256 symbols.
 - **An alphabet is accepted** just when it has at least two symbols, none twice, and none that's a separator.
 - **Nothing panics,** and making a codec, encoding and decoding always end, whatever the text. So a program with `must not panic` can make any of these calls.
@@ -74,7 +74,7 @@ The proofs stop here:
 
 ## What's only tested
 - That the definitions say what this page does. The claims also share one line with the code: which characters the options make separators.
-- That `max_decoded_size` is at most 2 too large above 256 symbols.
-- Which `AlphabetError` is given, `symbols()`, the errors' messages, and the demo.
+- That `max_decoded_size` is at most 2 too large above 256 symbols. If the symbols differ in size, that `max_encoded_size` counts each as the widest and no more, and doesn't fail for ordinary sizes.
+- Which `AlphabetError` is given, the error for a stream that's too long, `symbols()`, the errors' messages, and the demo.
 
 The tests compare the package with a slow model that encodes and decodes, on generated alphabets of up to 5,000 symbols and a few of up to 300,000, with generated limits, separators, chunks and damage. Each error's problem and offset has to be the model's. They also try every short text in a small alphabet, and an alphabet of every Unicode character. test/demo.sh streams 20 MB through the demo, and compares it with the system's `base64` and `base32`. slow/importer.sh, which you run by hand, checks that the proofs also pass in a program that imports the package, and releases strict/main.stet as one.
