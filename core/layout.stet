@@ -102,6 +102,9 @@ fn narrowest_widths(radix: Radix, max_bytes: BlockLimit) -> List<Size> {
   claim result.size == max_bytes + 1 or wastes_nothing(radix, result.size - 1)
   claim every bytes in 0..result.size { result[bytes] == width_for(radix, bytes) }
 
+  // Each size takes longer to try than the one before, so trying many more would look like a hang.
+  claim result.size - 1 <= 10_000
+
   base = Nat.from_u64(u64(radix))
   var widths: List<Size> = [0], width: Size = 0
   var values = Nat.from_u64(1), texts = Nat.from_u64(1), used = Nat.from_u64(1)
