@@ -25,11 +25,13 @@ fn main() {
 
 | Option | Default | What it does |
 |-|-|-|
-| `max_block_bytes` | 8 | The limit on a block's size. A larger one may save symbols. |
+| `max_block_bytes` | 8 | The limit on a block's size, in bytes. A larger one may save symbols. For most alphabets it can be at most 10,000. |
 | `sortable` | false | Sorts the symbols, so that inputs of equal length sort like their texts. |
 | `line_width` | none | The number of symbols on each line. |
 | `line_break` | `"\n"` | What goes between lines. If there's a `line_width`, decoding skips its characters. |
 | `ignored` | `""` | Other characters that decoding skips. |
+
+`Codec(…)` fails with an `AlphabetError` if the symbols or the separators are wrong. Otherwise a limit above 10,000 fails at once with `LimitTooLarge`, which has the `limit` that you asked for and the `largest` allowed. The limit is never lowered for you. Alphabets of 2, 4, 8, 16, 32, 64, 128 or 256 symbols accept any limit.
 
 Decode with the same symbols, `max_block_bytes` and `sortable` that you encoded with. There's no checksum, so a text that's damaged or cut short may still be the encoding of some other bytes.
 
@@ -53,7 +55,7 @@ demo/main.stet is a command that streams standard input:
 - **Base 32, base 64 and the like.** If a block's symbols hold exactly its bits, an ending has its spare zero bits last. So RFC 4648's alphabets give its text without the `=`. Z85's alphabet gives Z85 for whole blocks. Bitcoin's base 58 has no blocks, and is a different format.
 
 ## Speed
-In bench/main.stet, on one core of a Xeon, ASCII alphabets encode at 250 to 600 MB/s and decode at 450 to 900 MB/s. Others decode at about 150 MB/s. A stream's memory doesn't grow with its length. Making a codec takes time that grows with the square of the limit: 20 ms at 10,000 bytes, and 2.5 s at 100,000. So don't take the limit from untrusted input. With 2, 4, 8 … or 256 symbols, a block of at most 7 bytes wastes nothing, and a higher limit costs no time.
+In bench/main.stet, on one core of a Xeon, ASCII alphabets encode at 250 to 600 MB/s and decode at 450 to 900 MB/s. Others decode at about 150 MB/s. A stream's memory doesn't grow with its length. Making a codec takes time that grows with the square of the limit, up to about 30 ms for decimal digits at the cap of 10,000 bytes. With 2, 4, 8 … or 256 symbols, a block of at most 7 bytes wastes nothing, and a higher limit costs no time.
 
 ## What's proved
 These hold for every alphabet, limit and option, of the calls that you make. The laws that take several calls are in proved.stet, and the terms that the claims use are in definitions.stet and core/format.stet.
@@ -65,16 +67,18 @@ These hold for every alphabet, limit and option, of the calls that you make. The
 - **Chunks don't matter.** However a stream is cut, it gives the text, the bytes or the error that one call would.
 - **The block wastes the least.** No size within the limit takes fewer symbols per byte in this format. With up to 256 symbols, no width could be a symbol narrower. With more, making room for the endings can cost a symbol, so 4,096 symbols never get 3 bytes in 2.
 - **Lengths are right.** `symbol_count` and `encoded_length` are those of the real text. The text never exceeds `max_encoded_size`, and reaches it if all symbols have the same size. The decoded bytes never exceed `max_decoded_size`, and reach it with up to 256 symbols.
-- **An alphabet is accepted** just when it has at least two symbols, none twice, and none that's a separator.
+- **A codec is accepted** just when both its alphabet and its limit are. The alphabet needs at least two symbols, none twice, and none that's a separator. The limit has to be at most 10,000, unless there are 2, 4, 8 … or 256 symbols. A wrong alphabet always gives an `AlphabetError`, and a wrong limit alone gives `LimitTooLarge`, with that limit and the cap.
+- **The search for a block is bounded.** Whatever the limit, it tries at most 10,000 sizes.
 - **Nothing panics,** and making a codec, encoding and decoding always end, whatever the text. So a program with `must not panic` can make any of these calls.
 
 The proofs stop here:
-- They assume the claims of Stet's standard library and of `big`, and that memory doesn't run out. They don't limit time or memory, so a huge `max_block_bytes` can still use up either.
+- They assume the claims of Stet's standard library and of `big`, and that memory doesn't run out. They limit how many block sizes are tried, but not time or memory.
 - What they say of a stream's error holds for its first 2^63 - 1 bytes, which is as far as an offset can count. `Decoder.push` refuses any more.
 
 ## What's only tested
 - That the definitions say what this page does. The claims also share one line with the code: which characters the options make separators.
 - That `max_decoded_size` is at most 2 too large above 256 symbols. If the symbols differ in size, that `max_encoded_size` counts each as the widest and no more, and doesn't fail for ordinary sizes.
+- That making a codec at the cap, or refusing a limit above it, is quick.
 - Which `AlphabetError` is given, the error for a stream that's too long, `symbols()`, the errors' messages, and the demo.
 
 The tests compare the package with a slow model that encodes and decodes, on generated alphabets of up to 5,000 symbols and a few of up to 300,000, with generated limits, separators, chunks and damage. Each error's problem and offset has to be the model's. They also try every short text in a small alphabet, and an alphabet of every Unicode character. test/demo.sh streams 20 MB through the demo, and compares it with the system's `base64` and `base32`. slow/importer.sh, which you run by hand, checks that the proofs also pass in a program that imports the package, and releases strict/main.stet as one.

@@ -27,16 +27,18 @@ import ./core/format {
   leftover_grows_or_goes, leftover_join, spells_ending, starts_with_block,
 }
 import ./core/group { Digit }
-import ./core/layout { Layout, width_for }
+import ./core/layout { Layout, is_allowed_limit, width_for }
 import ./core/numerals { are_digits }
 
 pub type AlphabetError = alphabet.AlphabetError
+pub type LimitTooLarge = layout.LimitTooLarge
 
 pub type Positive = Int where it >= 1
 
 pub data Options {
   // The most bytes in a block. A larger limit may save symbols, but the time to make the codec, and
-  // to convert one block, grows with its square, unless there are 2, 4, 8 … or 256 symbols.
+  // to convert one block, grows with its square. So one above 10,000 is refused, except with 2, 4,
+  // 8 … or 256 symbols, where it costs no time.
   max_block_bytes: Positive = 8,
 
   // Puts the symbols in order of their codes, so that inputs of equal length sort like their texts.
@@ -65,12 +67,21 @@ pub type Codec {
 data Lines { width: Positive, separator: Text }
 
 // Each character of `symbols` is one symbol, and the first stands for zero.
-pub fn Codec.new(symbols: Str, options: Options = Options {}) -> Codec fails AlphabetError {
+pub fn Codec.new(symbols: Str, options: Options = Options {}) -> Codec
+    fails AlphabetError | LimitTooLarge {
   spec given = symbols.char_list()
   spec skipped = options.separators().char_list()
 
   claim terminates
-  claim succeeds == is_usable(given, skipped)
+  claim succeeds
+    == (is_usable(given, skipped) and is_allowed_limit(given.size, options.max_block_bytes))
+
+  // Wrong symbols or separators are reported whatever the limit is.
+  claim (fails AlphabetError) == not is_usable(given, skipped)
+  claim if fails LimitTooLarge(error) {
+    error.limit == options.max_block_bytes and error.largest == 10_000
+  }
+
   claim if succeeds {
     result.alphabet.symbols == (if options.sortable { given.sorted() } else { given })
       and result.alphabet.separators == skipped

@@ -7,6 +7,18 @@ pub type Radix = Int where 2 <= it <= 0x11_0000
 
 pub type BlockLimit = Int where it >= 1
 
+// The time to try every size up to a limit grows with its square.
+const largest_limit = 10_000
+
+// The limit on a block's size is more than this alphabet allows. Both numbers are in bytes.
+pub data LimitTooLarge { limit: Int, largest: Int }
+
+LimitTooLarge is Shown {
+  fn text(self) -> Text {
+    "a block limit of {@limit} bytes is too large: this alphabet allows at most {@largest}"
+  }
+}
+
 pub type Layout {
   pub readonly radix: Radix,
 
@@ -29,16 +41,31 @@ pub type Layout {
     bytes <= 3 * @widths[bytes] and @widths[bytes] <= 8 * bytes
   }
 
-pub fn Layout.new(radix: Radix, max_block_bytes: BlockLimit) -> Layout {
-  claim result.radix == radix, result.block_bytes <= max_block_bytes
-
-  // No size within the limit takes fewer symbols per byte, and each smaller size takes more.
-  claim every bytes in 1..=max_block_bytes {
-    result.block_symbols * bytes <= width_for(radix, bytes) * result.block_bytes
+pub fn Layout.new(radix: Radix, max_block_bytes: BlockLimit) -> Layout fails LimitTooLarge {
+  claim succeeds == is_allowed_limit(radix, max_block_bytes)
+  claim if fails error {
+    error.limit == max_block_bytes and error.largest == largest_limit
   }
 
-  claim every bytes in 1..result.block_bytes {
-    result.block_symbols * bytes < width_for(radix, bytes) * result.block_bytes
+  claim if succeeds {
+    result.radix == radix and result.block_bytes <= max_block_bytes
+  }
+
+  // No size within the limit takes fewer symbols per byte, and each smaller size takes more.
+  claim if succeeds {
+    every bytes in 1..=max_block_bytes {
+      result.block_symbols * bytes <= width_for(radix, bytes) * result.block_bytes
+    }
+  }
+
+  claim if succeeds {
+    every bytes in 1..result.block_bytes {
+      result.block_symbols * bytes < width_for(radix, bytes) * result.block_bytes
+    }
+  }
+
+  if max_block_bytes > largest_limit and not can_waste_nothing(radix) {
+    fail LimitTooLarge { limit: max_block_bytes, largest: largest_limit }
   }
 
   var widths = narrowest_widths(radix, max_block_bytes)
@@ -94,10 +121,15 @@ pub fn Layout.most_bytes_for(self, symbols: Size) -> Int? {
   symbols / @block_symbols * @block_bytes + try @longest_in(symbols % @block_symbols)
 }
 
+// Whether some small block's symbols hold exactly its bits, so that the search stops there.
+fn can_waste_nothing(radix: Radix) -> Bool { radix <= 256 and radix.is_power_of_two() }
+
 // Gives each number of bytes in turn the narrowest width that has room for all of its values,
 // beside those of the shorter inputs that already have that width. Two lengths can only share a
 // width if there are more than 256 symbols. It stops early at a size that no other could beat.
 fn narrowest_widths(radix: Radix, max_bytes: BlockLimit) -> List<Size> {
+  require max_bytes <= largest_limit or can_waste_nothing(radix)
+
   claim 2 <= result.size <= max_bytes + 1
   claim result.size == max_bytes + 1 or wastes_nothing(radix, result.size - 1)
   claim every bytes in 0..result.size { result[bytes] == width_for(radix, bytes) }
@@ -105,6 +137,7 @@ fn narrowest_widths(radix: Radix, max_bytes: BlockLimit) -> List<Size> {
   // Each size takes longer to try than the one before, so trying many more would look like a hang.
   claim result.size - 1 <= 10_000
 
+  proof if can_waste_nothing(radix) { eight_symbols_waste_nothing(radix, radix.trailing_zeros()) }
   base = Nat.from_u64(u64(radix))
   var widths: List<Size> = [0], width: Size = 0
   var values = Nat.from_u64(1), texts = Nat.from_u64(1), used = Nat.from_u64(1)
@@ -112,6 +145,7 @@ fn narrowest_widths(radix: Radix, max_bytes: BlockLimit) -> List<Size> {
     invariant widths.size == shorter + 1, width == width_for(radix, shorter)
     invariant values.value() == Int(256).power(shorter), texts.value() == radix.power(width)
     invariant used.value() == texts_used(radix, shorter)
+    invariant if can_waste_nothing(radix) { shorter < radix.trailing_zeros() }
 
     values = values.shl(8)
     used = used.add(values)
@@ -159,7 +193,11 @@ fn least_wasteful(widths: [Size]) -> Size {
   best
 }
 
-// The rest of this file is the format's definition of a width, for the claims.
+// The rest of this file defines the allowed limits and the format's widths, for the claims.
+
+pub spec fn is_allowed_limit(symbols: Int, limit: Int) -> Bool {
+  limit <= 10_000 or symbols is 2 | 4 | 8 | 16 | 32 | 64 | 128 | 256
+}
 
 // The number of symbols in an input's whole blocks and its ending.
 pub spec fn Layout.text_width(self, bytes: Int) -> Int {
@@ -218,6 +256,22 @@ pub proof fn no_symbol_is_spare(radix: Radix, bytes: Int) {
   claim radix.power(width_for(radix, bytes) - 1) < Int(256).power(bytes)
 
   if bytes > 1 { no_symbol_is_spare(radix, bytes - 1) }
+}
+
+// Eight symbols of this many bits each hold exactly this many bytes.
+proof fn eight_symbols_waste_nothing(radix: Radix, bits: Int) {
+  require 1 <= bits <= 8, radix == 1 << bits
+
+  claim wastes_nothing(radix, bits)
+
+  shift_is_power(bits)
+  power_of_power(2, bits, 8)
+  power_of_power(2, 8, bits)
+  every_input_has_room(radix, bits)
+  no_symbol_is_spare(radix, bits)
+  power_grows_with_exponent(radix, width_for(radix, bits), 8)
+  power_grows_with_exponent(radix, 8, width_for(radix, bits) - 1)
+  prove width_for(radix, bits) == 8
 }
 
 // A size that's as good as one that wastes nothing is as good as any other.

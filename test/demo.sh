@@ -32,3 +32,10 @@ status=0
 "$demo" --decode ABCDEFGHIJKLMNOPQRSTUVWXYZ234567 < "$work/text" > /dev/null 2> "$work/error" || status=$?
 test "$status" = 1
 grep -qF "'!' (U+0021) at byte $size isn't in the alphabet" "$work/error"
+
+# A huge limit is refused before anything is written.
+status=0
+printf hello | timeout 10 "$demo" --block 1000000 0123456789 > "$work/text" 2> "$work/error" || status=$?
+test "$status" = 1
+test ! -s "$work/text"
+grep -q "a block limit of 1000000 bytes is too large: this alphabet allows at most 10000\b" "$work/error"

@@ -1,5 +1,11 @@
-import anybase { Codec, Options, Positive }
+import anybase { Codec, LimitTooLarge, Options, Positive }
 import ./samples
+
+test "the largest limit gets the best block within it" {
+  codec = Codec(samples.decimal, Options { max_block_bytes: 10_000 })
+  expect (codec.block_bytes(), codec.block_symbols()) == (9830, 23_673)
+  expect codec.encode("hello") == "0448378203247"
+}
 
 test "a huge limit is refused, with a message that says why" {
   limit = each(10_001, 1_000_000, Int.max_value())
@@ -8,6 +14,30 @@ test "a huge limit is refused, with a message that says why" {
   }
 
   expect message.contains("{limit} bytes") and message.contains("at most 10000")
+}
+
+test "base 16 accepts the largest Int as its limit" {
+  codec = Codec("0123456789abcdef", Options { max_block_bytes: Int.max_value() })
+  expect (codec.block_bytes(), codec.block_symbols()) == (1, 2)
+  expect codec.encode("hello") == "68656c6c6f"
+}
+
+test "256 symbols accept a huge limit, and 512 don't" {
+  options = Options { max_block_bytes: 10_001 }
+  codec = Codec(ideographs(256), options)
+  expect (codec.block_bytes(), codec.block_symbols()) == (1, 1)
+  expect Codec(ideographs(512), options) fails LimitTooLarge { limit: 10_001, largest: 10_000 }
+}
+
+fn ideographs(count: Size) -> Text {
+  Text.from_chars(List.filled_by(count, i => Char.of(u32(0x4e00 + i)) else panic("too many")))
+}
+
+test "wrong symbols or separators are reported before the limit" {
+  options = Options { max_block_bytes: each(10_001, Int.max_value()) }
+  expect Codec("001", options) fails :repeated_symbol('0')
+  expect Codec("0", options) fails :too_few_symbols
+  expect Codec("01-", Options { ..options, ignored: "-" }) fails :separator_is_symbol('-')
 }
 
 type HugeLimit = Int where it > 10_000
@@ -20,6 +50,6 @@ test "a huge limit is accepted just where it costs no time" (limit: HugeLimit) {
 }
 
 fn is_accepted(symbols: Str, limit: Positive) -> Bool {
-  _ = Codec(symbols, Options { max_block_bytes: limit }) catch _ { return false }
+  _ = Codec(symbols, Options { max_block_bytes: limit }) catch LimitTooLarge(_) { return false }
   true
 }
