@@ -43,6 +43,11 @@ Decode with the same symbols, `max_block_bytes` and `sortable` that you encoded 
 | `symbol_count(bytes)`, `encoded_length(bytes)`, `max_encoded_size(bytes)` | Predict a text's symbols, its characters with line breaks, and its bytes of UTF-8. |
 | `max_decoded_size(symbols)` | Predicts the decoded size, or says that no text has that many symbols. |
 
+Take care with these:
+- **Keys of mixed lengths may sort wrongly.** Order is promised only for inputs of equal length, even with `sortable`. In decimal digits, [0, 255] is "00255" and [1] is "001", so the texts sort the other way from the bytes.
+- **Without `finish`, the ending is lost.** You may drop a stream, as when a read or a write fails, so nothing tells you if you forget the call. In decimal digits, "hello, world" would come back as "hello, ". And a decoder's text isn't known to be valid until `finish` succeeds.
+- **A symbol is one Unicode code point.** Some emoji, such as "❤️", count as several symbols, some of them invisible. So "❤️👍" is an alphabet of three: U+2764, U+FE0F and U+1F44D. A channel that strips the invisible one damages the text.
+
 demo/main.stet is a command that streams standard input:
 
     stet build demo/main.stet -o tmp/demo

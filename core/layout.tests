@@ -28,6 +28,11 @@ test "forty symbols are just too few for two bytes in three" {
   expect Layout(41, 2).widths == [0, 2, 3]
 }
 
+test "a block leaves room to mark endings, even where that costs a symbol" {
+  expect block(4096, 8) == (7, 5)
+  expect block(1024, 8) == (6, 5)
+}
+
 test "lengths share a width only if there's room for both" {
   expect Layout(0x1_0000, 5).widths == [0, 1, 2, 2, 3, 3]
   expect Layout(0x1_00ff, 2).widths == [0, 1]

@@ -32,6 +32,19 @@ test "an alphabet that can't work is refused" {
   expect Codec("abcb") fails :repeated_symbol('b')
 }
 
+test "each code point of an emoji is a symbol" {
+  emoji = Codec("\u{2764}\u{fe0f}\u{1f44d}")  // a red heart, and a thumbs-up
+  expect emoji.symbols().char_count() == 3
+  expect (emoji.block_bytes(), emoji.block_symbols()) == (8, 41)
+}
+
+test "a stream can be dropped without `finish`, and loses its ending" {
+  digits = Codec(samples.decimal)
+  var encoder = digits.encoder(), decoder = digits.decoder()
+  expect digits.decode(encoder.push("hello, world")) == "hello, ".bytes
+  expect decoder.push(digits.encode("hello, world")) == "hello, ".bytes
+}
+
 type Count = Int where 2 <= it <= 300
 type Limit = Int where 1 <= it <= 20
 

@@ -39,6 +39,12 @@ test "counting up in bytes counts up in text" {
   }
 }
 
+test "inputs of different lengths may not keep their order" {
+  codec = Codec(samples.decimal, Options { sortable: true })
+  expect codec.encode([0, 255]) == "00255"
+  expect codec.encode([1]) == "001"
+}
+
 type Count = Int where 2 <= it <= 300
 type Limit = Int where 1 <= it <= 20
 
