@@ -264,14 +264,12 @@ proof fn eight_symbols_waste_nothing(radix: Radix, bits: Int) {
 
   claim wastes_nothing(radix, bits)
 
-  shift_is_power(bits)
   power_of_power(2, bits, 8)
   power_of_power(2, 8, bits)
   every_input_has_room(radix, bits)
   no_symbol_is_spare(radix, bits)
-  power_grows_with_exponent(radix, width_for(radix, bits), 8)
   power_grows_with_exponent(radix, 8, width_for(radix, bits) - 1)
-  prove width_for(radix, bits) == 8
+  prove width_for(radix, bits) == 8  // Fewer symbols have no room, and more would leave one spare.
 }
 
 // A size that's as good as one that wastes nothing is as good as any other.
