@@ -60,7 +60,7 @@ demo/main.stet is a command that streams standard input:
 - **Base 32, base 64 and the like.** If a block's symbols hold exactly its bits, an ending has its spare zero bits last. So RFC 4648's alphabets give its text without the `=`. Z85's alphabet gives Z85 for whole blocks. Bitcoin's base 58 has no blocks, and is a different format.
 
 ## Speed
-In bench/main.stet, on one core of a Xeon, ASCII alphabets encode at 250 to 600 MB/s and decode at 450 to 900 MB/s. Others decode at about 150 MB/s. A stream's memory doesn't grow with its length. Making a codec takes time that grows with the square of the limit, up to about 30 ms for decimal digits at the cap of 10,000 bytes. With 2, 4, 8 … or 256 symbols, a block of at most 7 bytes wastes nothing, and a higher limit costs no time.
+In bench/main.stet, on one core of a Xeon, ASCII alphabets encode at 250 to 600 MB/s and decode at 450 to 900 MB/s. Others decode at about 150 MB/s. A stream's memory doesn't grow with its length. Making a codec takes time that grows with the square of the limit, which adds 20 to 60 ms at the cap of 10,000 bytes. With 2, 4, 8 … or 256 symbols, a block of at most 7 bytes wastes nothing, and a higher limit costs no time.
 
 ## What's proved
 These hold for every alphabet, limit and option, of the calls that you make. The laws that take several calls are in proved.stet, and the terms that the claims use are in definitions.stet and core/format.stet.
