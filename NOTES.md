@@ -12,7 +12,10 @@ None.
 6. A predicted length is the real one, and a predicted maximum is never exceeded.
 7. The text holds nothing but my symbols and my line breaks.
 8. No text, however it's damaged, makes decoding panic or run forever.
-9. Whatever limit I give, making a codec promptly gives me either a codec or an error that says why.
+9. Whatever limit or number of check symbols I give, making a codec promptly gives me either a codec or an error that says why.
+10. With a check, a text is refused if one symbol was replaced by another, or two different neighbouring symbols were swapped. That holds in every alphabet, at any length, and anywhere in the text, the check included.
+
+Rules 1 to 9 hold with a check and without one.
 
 ## Other rules
 - The limit on a block's size is in bytes, and not in symbols.
@@ -23,6 +26,10 @@ None.
 - A symbol is one Unicode code point, even where several are shown as one character. Case and accents are never folded.
 - A stream may be dropped without `finish`, so that a caller whose read or write fails can simply give up. Its ending is then lost.
 - Of several problems in a text, the first that can be seen while reading from the start is reported. A bad character inside a block is reported in place of that block.
+- With k check symbols, the last k symbols read so far never count as part of a block. So a bad block is reported ahead of a later bad character only if at least k symbols lie between them.
+- The check is judged last, so a bad character, block or ending is reported in its place. A wrong check is at the offset of its first symbol.
+- A text with fewer symbols than its check and no bad character has an impossible length at offset 0, even if it's empty or begins with separators.
+- With r symbols, a check has at least 2 symbols, and r^k is at most 2^48. Any other k is refused. An error in the symbols, the separators or the block limit is given instead.
 - A line break goes only between lines, so the text never ends with one. Decoding doesn't check where the breaks fall.
 - A `push` that fails returns none of that chunk's bytes, and the decoder then fails in the same way on every later call.
 - A chunk that would take a stream past 2^63 - 1 bytes isn't read, and fails as `too_long`.
