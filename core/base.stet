@@ -7,7 +7,8 @@ import ./limbs {
   divide, limb_values, limbs_value, load_limbs, load_word, multiply_add, store_limbs, store_word,
 }
 import ./numerals {
-  are_digits, leading_zeros_are_ignored, prefix_grows, value, value_is_bounded, value_of_join,
+  are_digits, leading_zeros_are_ignored, prefix_grows, remainder_carries_on, value,
+  value_is_bounded, value_of_join,
 }
 
 // A block is held as limbs of 64 bits, and converted a group of digits at a time. `groups[i]` is
@@ -80,6 +81,30 @@ pub fn Base.to_bytes(self, shape: Shape, digits: [Digit], edit bytes: [u8]) -> S
   }
 
   count
+}
+
+// Divides the number that's `high` followed by these digits, and returns the remainder.
+pub fn Base.remainder(self, high: Int, digits: [Digit], by: Int) -> Int {
+  require 0 <= high < by
+  proved require are_digits(@radix, digits)
+
+  claim 0 <= result < by, result == value(@radix, [high] + digits) % by
+
+  var remainder = high, done = 0
+  while done < digits.size {
+    decreases digits.size - done
+    invariant 0 <= done <= digits.size, 0 <= remainder < by
+    invariant remainder == value(@radix, [high] + digits[..done]) % by
+
+    group = @groups[min(digits.size - done, @groups.size) - 1]
+    next = digits[done..done + group.width]
+    proof remainder_carries_on(@radix, [high] + digits[..done], next, by)
+    proof value_of_join(@radix, [remainder], next)
+    remainder = Int((i128(remainder) * group.values + group.read(next)) % by)
+    done += group.width
+  }
+
+  remainder
 }
 
 // Returns the group for a whole block, if a block is small enough to need no limbs.

@@ -75,3 +75,18 @@ test "reading stops at the first number that's too large" {
     }
   }
 }
+
+test "any remainder matches long division" (radix: Radix, seed: u64) {
+  var rng = random.new(seed)
+  by = each(1, 97, (1 << 48) - 59, Int.max_value())
+  high = each(0, by / 2, by - 1)
+  digits =
+    List.filled_by(rng.below(150), _ => Digit(max(rng.below(radix), rng.below(2) * (radix - 1))))
+  var number = Nat.from_u64(u64(high))
+  for digit in digits {
+    number = number.mul(Nat.from_u64(u64(radix))).add(Nat.from_u64(digit))
+  }
+
+  division = try number.div_rem(Nat.from_u64(u64(by)))
+  expect division.remainder.to_u64() == u64(Base(radix).remainder(high, digits, by))
+}

@@ -1,0 +1,122 @@
+// The check symbols that end a text. With a 1 in front, all of the text's digits are one number,
+// and the check makes it leave a remainder of 2 when it's divided by a prime.
+
+import ./base { Base }
+import ./group { Digit }
+import ./layout { Radix }
+import ./numerals { are_digits, multiples_are_dropped, numeral, remainder_carries_on, value }
+import ./primes { is_largest_prime_below, largest_prime_below }
+
+// The most values that a check may have. The time to find its prime grows with their square root.
+const most_values = 1 << 48
+
+// This alphabet doesn't allow a check of this many symbols. It allows from 2 up to `largest`.
+pub data CheckOutOfRange { symbols: Int, largest: Int }
+
+CheckOutOfRange is Shown {
+  fn text(self) -> Text {
+    asked = @symbols.with_noun("symbol")
+    "a check can't have {asked}: this alphabet allows at least 2 and at most {@largest}"
+  }
+}
+
+// All that a stream has to keep of its digits so far, to work out their check.
+pub type Remainder = Int where 0 <= it < most_values
+
+// Before any digits, the number is just the 1 in front.
+pub const first_remainder: Remainder = 1
+
+// A check of no symbols stands for no check. It adds nothing to a text, and does no work.
+pub type Check {
+  pub readonly radix: Radix,
+  pub readonly symbols: Size,
+  pub readonly values: Int,
+  pub readonly prime: Int,
+} where symbols <= 48, 2 <= prime <= most_values, 1 <= values <= most_values
+  claim @values == @radix.power(@symbols)
+  claim @symbols == 0 or (@symbols >= 2 and is_largest_prime_below(@prime, @values))
+
+pub fn Check.new(radix: Radix, symbols: Int?) -> Check fails CheckOutOfRange {
+  claim succeeds == is_allowed_check(radix, symbols)
+  claim if succeeds { result.radix == radix and result.symbols == (symbols else 0) }
+  claim if fails error {
+    error.symbols == symbols and is_largest_check(radix, error.largest)
+  }
+
+  count = symbols else return Check { radix, symbols: 0, values: 1, prime: 2 }
+  largest = largest_check(radix)
+  proof if count > largest { power_grows_with_exponent(radix, largest + 1, count) }
+  if not (2 <= count <= largest) { fail CheckOutOfRange { symbols: count, largest } }
+  proof power_grows_with_exponent(radix, count, largest)
+  proof power_grows_with_exponent(radix, 2, count)
+  values = radix.pow(count)
+  Check { radix, symbols: count, values, prime: largest_prime_below(values) }
+}
+
+fn largest_check(radix: Radix) -> Size {
+  claim result <= 48, is_largest_check(radix, result)
+
+  var symbols: Size = 2, values = radix * radix
+  while i128(values) * radix <= most_values {
+    decreases most_values - values
+    invariant 2 <= symbols <= 48, 1 <= values <= most_values, values == radix.power(symbols)
+
+    proof power_grows_with_base(2, radix, symbols + 1)
+    symbols += 1
+    values *= radix
+  }
+
+  symbols
+}
+
+// Returns the remainder after these further digits.
+pub fn Check.add(self, base: Base, remainder: Remainder, digits: [Digit]) -> Remainder {
+  proved require base.radix == @radix, are_digits(@radix, digits)
+
+  claim result == @remainder_after(remainder, digits)
+
+  if @symbols == 0 { return remainder }
+  proof remainder_carries_on(@radix, [remainder], digits, @prime)
+  base.remainder(remainder % @prime, digits, @prime)
+}
+
+// Returns the check for the digits that left this remainder.
+pub fn Check.digits(self, remainder: Remainder) -> List<Digit> {
+  claim result == @digits_for(remainder)
+
+  var digits = List.filled(@symbols, Digit(0))
+  var number = (2 - Int(i128(remainder) * @values % @prime)).floor_mod(@prime)
+  for at in reverse 0..digits.size {
+    invariant number >= 0, numeral(@radix, number, at) + digits[at..] == @digits_for(remainder)
+
+    digits[at] = Digit(number % @radix)
+    number /= @radix
+  }
+
+  digits
+}
+
+// The rest of this file is only for the claims.
+
+pub spec fn is_allowed_check(radix: Int, symbols: Int?) -> Bool {
+  count = symbols else return true
+  count >= 2 and radix.power(count) <= 1 << 48
+}
+
+pub spec fn is_largest_check(radix: Int, symbols: Int) -> Bool {
+  symbols >= 2 and radix.power(symbols) <= 1 << 48 < radix.power(symbols + 1)
+}
+
+pub spec fn Check.remainder_after(self, remainder: Int, digits: [Int]) -> Int {
+  opaque
+
+  if @symbols == 0 { remainder } else { value(@radix, [remainder] + digits) % @prime }
+}
+
+pub spec fn Check.digits_for(self, remainder: Int) -> [Int] {
+  opaque
+
+  claim result.size == @symbols, are_digits(@radix, result)
+
+  numeral(@radix, (@prime + 2 - remainder * @values % @prime) % @prime, @symbols)
+}
