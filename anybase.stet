@@ -20,6 +20,7 @@ import ./core/alphabet {
   readable_prefix, separators_are_skipped, symbol_is_read, symbols_keep_order, usable_in_any_order,
 }
 import ./core/base { Base, Shape }
+import ./core/check { Check, Remainder, first_remainder, is_allowed_check, is_largest_check }
 import ./core/endings
 import ./core/format {
   agreeing_blocks, blocks_have_room, blocks_were_read, digits_keep_order, ending_is_left,
@@ -32,6 +33,7 @@ import ./core/numerals { are_digits }
 
 pub type AlphabetError = alphabet.AlphabetError
 pub type LimitTooLarge = layout.LimitTooLarge
+pub type CheckOutOfRange = check.CheckOutOfRange
 
 pub type Positive = Int where it >= 1
 
@@ -52,6 +54,11 @@ pub data Options {
 
   // Other characters that decoding skips.
   ignored: Text = "",
+
+  // The number of symbols that end the text and let decoding refuse a mistyped one, or none for no
+  // check. With r symbols in the alphabet, it has to be at least 2, and r to its power at most
+  // 2^48.
+  check_symbols: Positive? = none,
 }
 
 // A codec never changes, and is cheap to copy.
@@ -60,27 +67,38 @@ pub type Codec {
   layout: Frozen<Layout>,
   base: Frozen<Base>,
   lines: Frozen<Lines>?,
+  check: Check,
 }
   claim @layout.radix == @alphabet.symbols.size, @base.radix == @layout.radix
+  claim @check.radix == @layout.radix
   claim if @lines is some(lines) { @alphabet.is_skipped(lines.separator) }
 
 data Lines { width: Positive, separator: Text }
 
 // Each character of `symbols` is one symbol, and the first stands for zero.
 pub fn Codec.new(symbols: Str, options: Options = Options {}) -> Codec
-    fails AlphabetError | LimitTooLarge {
+    fails AlphabetError | LimitTooLarge | CheckOutOfRange {
   spec given = symbols.char_list()
   spec skipped = options.separators().char_list()
+  spec has_blocks =
+    is_usable(given, skipped) and is_allowed_limit(given.size, options.max_block_bytes)
 
   claim terminates
-  claim succeeds
-    == (is_usable(given, skipped) and is_allowed_limit(given.size, options.max_block_bytes))
+  claim succeeds == (has_blocks and is_allowed_check(given.size, options.check_symbols))
 
-  // Wrong symbols or separators are reported whatever the limit is.
+  // Wrong symbols or separators are reported whatever the limit is, and both come before the check.
   claim (fails AlphabetError) == not is_usable(given, skipped)
+  claim (fails CheckOutOfRange)
+    == (has_blocks and not is_allowed_check(given.size, options.check_symbols))
   claim if fails LimitTooLarge(error) {
     error.limit == options.max_block_bytes and error.largest == 10_000
   }
+
+  claim if fails CheckOutOfRange(error) {
+    error.symbols == options.check_symbols and is_largest_check(given.size, error.largest)
+  }
+
+  claim if succeeds { result.check_symbols() == (options.check_symbols else 0) }
 
   claim if succeeds {
     result.alphabet.symbols == (if options.sortable { given.sorted() } else { given })
@@ -114,6 +132,7 @@ pub fn Codec.new(symbols: Str, options: Options = Options {}) -> Codec
   Codec {
     layout: Frozen.of(Layout(chosen.radix(), options.max_block_bytes)),
     base: Frozen.of(Base(chosen.radix())),
+    check: Check(chosen.radix(), options.check_symbols),
     alphabet: Frozen.of(chosen),
     lines,
   }
@@ -138,6 +157,9 @@ pub fn Codec.block_bytes(self) -> Size { @layout.block_bytes }
 
 // The number of symbols that a whole block becomes.
 pub fn Codec.block_symbols(self) -> Size { @layout.block_symbols }
+
+// The number of check symbols that end each text, which is 0 if there's no check.
+pub fn Codec.check_symbols(self) -> Size { @check.symbols }
 
 fn Codec.shape(self) -> Shape { Shape { bytes: @block_bytes(), digits: @block_symbols() } }
 

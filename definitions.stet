@@ -3,13 +3,16 @@
 part of anybase
 
 // The text for an input: the symbols for its digits, in lines.
-pub spec fn Codec.text_for(self, bytes: [u8]) -> [u8] {
-  @laid_out(input_digits(@layout.value, bytes), 0)
+pub spec fn Codec.text_for(self, bytes: [u8]) -> [u8] { @laid_out(@digits_for(bytes), 0) }
+
+// The digits for an input: those of its blocks and its ending, and then those of any check.
+pub spec fn Codec.digits_for(self, bytes: [u8]) -> [Int] {
+  @check.appended_to(first_remainder, input_digits(@layout.value, bytes))
 }
 
 // The text has nothing but symbols and separators, and its symbols are those for this input.
 pub spec fn Codec.reads_as(self, text: [u8], bytes: [u8]) -> Bool {
-  @alphabet.is_readable(text) and @alphabet.digits_in(text) == input_digits(@layout.value, bytes)
+  @alphabet.is_readable(text) and @alphabet.digits_in(text) == @digits_for(bytes)
 }
 
 // The codes of the characters that decoding doesn't skip.
@@ -27,7 +30,8 @@ pub spec fn DecodeError.refusal(self) -> Refusal { Refusal { offset: @offset, pr
 
 // All that an encoder has yet to return, if `later` is the rest of its input.
 pub spec fn Encoder.text_after(self, later: [u8]) -> [u8] {
-  @codec.laid_out(input_digits(@codec.layout.value, @pending + later), @column)
+  digits = input_digits(@codec.layout.value, @pending + later)
+  @codec.laid_out(@codec.check.appended_to(@remainder, digits), @column)
 }
 
 // The number of bytes that a decoder has been given, if it hasn't failed.

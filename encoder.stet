@@ -5,7 +5,7 @@ pub fn Codec.encode(self, bytes: [u8]) -> Text {
   claim never panics
   claim terminates
   claim result == @text_for(bytes)
-  claim @reads_as(result, bytes) by { lines_are_read(self, input_digits(@layout.value, bytes), 0) }
+  claim @reads_as(result, bytes) by { lines_are_read(self, @digits_for(bytes), 0) }
 
   var encoder = @encoder()
   text = encoder.push(bytes)
@@ -15,9 +15,10 @@ pub fn Codec.encode(self, bytes: [u8]) -> Text {
 // Encodes a stream. The texts from each `push` and from `finish` join up to what `encode` gives.
 pub unique type Encoder {
   codec: Codec,
-  pending: List<u8> = [],    // less than a block
-  digits: List<Digit> = [],  // scratch space
-  column: Int = 0,           // symbols on the current line
+  pending: List<u8> = [],                  // less than a block
+  digits: List<Digit> = [],                // scratch space
+  column: Int = 0,                         // symbols on the current line
+  remainder: Remainder = first_remainder,  // of the digits that have been written
 }
   claim @pending.size < @codec.block_bytes(), @column >= 0
 
@@ -74,7 +75,7 @@ pub fn Encoder.push(edit self, chunk: [u8]) -> Text {
   text
 }
 
-// Returns the text for the short ending, if there is one. Without it, the last bytes are lost.
+// Returns the text for any short ending and any check. Without it, the last bytes are lost.
 pub fn Encoder.finish(take self) -> Text {
   claim never panics
   claim terminates
@@ -83,6 +84,11 @@ pub fn Encoder.finish(take self) -> Text {
   var text = ""
   if not @pending.is_empty() {
     @digits = endings.write(@codec.layout.value, @codec.base.value, @pending)
+    @write_digits(edit text)
+  }
+
+  if @codec.check_symbols() > 0 {
+    @digits = @codec.check.digits(@remainder)
     @write_digits(edit text)
   }
 
@@ -96,6 +102,7 @@ fn Encoder.write_blocks(edit self, bytes: [u8], edit text: Text) {
 
   claim text == old text + @codec.laid_out(digits, old @column)
   claim @column == @codec.column_after(digits.size, old @column)
+  claim @remainder == @codec.check.remainder_after(old @remainder, digits)
 
   shape = @codec.shape()
   count = bytes.size / shape.bytes * shape.digits
@@ -115,7 +122,9 @@ fn Encoder.write_digits(edit self, edit text: Text) {
 
   claim text == old text + @codec.laid_out(@digits, old @column)
   claim @column == @codec.column_after(@digits.size, old @column)
+  claim @remainder == @codec.check.remainder_after(old @remainder, @digits)
 
+  @remainder = @codec.check.add(@codec.base.value, @remainder, @digits)
   proof if @codec.lines is none { one_line(@codec, @digits, @column) }
   lines = @codec.lines else return @codec.alphabet.spell(@digits, edit text)
   var rest = @digits[..]

@@ -7,17 +7,18 @@ TooLong is Shown {
   fn text(self) -> Text { "the text would be too long to count" }
 }
 
-// The number of symbols that an input of this many bytes becomes. Line breaks aren't counted.
+// The number of symbols that an input of this many bytes becomes, with its check. Line breaks
+// aren't counted.
 pub fn Codec.symbol_count(self, bytes: Size) -> Int {
-  claim result == @layout.text_width(bytes)
+  claim result == @layout.text_width(bytes) + @check_symbols()
   claim every input: List<u8> {
     if input.size == bytes { result == @alphabet.digits_in(@text_for(input)).size }
   } by {
     input_has_width(@layout.value, input)
-    lines_are_read(self, input_digits(@layout.value, input), 0)
+    lines_are_read(self, @digits_for(input), 0)
   }
 
-  @layout.symbols_for(bytes)
+  @layout.symbols_for(bytes) + @check_symbols()
 }
 
 // The number of characters in the text for an input of this many bytes, with its line breaks.
@@ -32,7 +33,7 @@ pub fn Codec.encoded_length(self, bytes: Size) -> Int fails TooLong {
     }
   } by {
     input_has_width(@layout.value, input)
-    lines_have_length(self, input_digits(@layout.value, input), 0)
+    lines_have_length(self, @digits_for(input), 0)
   }
 
   @measure(bytes, 1, @lines?.separator.char_count() else 0)
@@ -47,7 +48,7 @@ pub fn Codec.max_encoded_size(self, bytes: Size) -> Int fails TooLong {
     if succeeds and input.size == bytes { @text_for(input).size <= result }
   } by {
     input_has_width(@layout.value, input)
-    lines_have_size(self, input_digits(@layout.value, input), 0, 1, widest)
+    lines_have_size(self, @digits_for(input), 0, 1, widest)
   }
 
   claim every input: List<u8> {
@@ -63,12 +64,16 @@ pub fn Codec.max_encoded_size(self, bytes: Size) -> Int fails TooLong {
   @measure(bytes, @alphabet.widest_symbol(), @lines?.separator.size else 0)
 }
 
-// The most bytes that this many symbols decode to, or none if no text has that many. Separators
-// aren't counted. It's exact for up to 256 symbols, and above that at most 2 too large.
+// The most bytes that this many symbols decode to, or none if no text has that many. The check is
+// counted, and separators aren't. It's exact for up to 256 symbols, and above that at most 2 too
+// large.
 pub fn Codec.max_decoded_size(self, symbols: Size) -> Int? {
-  claim if result is some(most) { most >= 0 and @layout.text_width(most) == symbols }
+  claim if result is some(most) {
+    most >= 0 and @layout.text_width(most) + @check_symbols() == symbols
+  }
+
   claim every bytes: List<u8> {
-    if input_digits(@layout.value, bytes).size == symbols {
+    if @digits_for(bytes).size == symbols {
       result is some(most)
         and bytes.size <= most
         and (@alphabet.symbols.size > 256 or bytes.size == most)
@@ -77,11 +82,11 @@ pub fn Codec.max_decoded_size(self, symbols: Size) -> Int? {
     input_has_width(@layout.value, bytes)
   }
 
-  @layout.most_bytes_for(symbols)
+  @layout.most_bytes_for(try Size.of(symbols - @check_symbols()))
 }
 
 fn Codec.measure(self, bytes: Size, per_symbol: Size, per_break: Size) -> Int fails TooLong {
-  spec count = @layout.text_width(bytes)
+  spec count = @layout.text_width(bytes) + @check_symbols()
   spec total = count * per_symbol + @breaks_in(count, 0) * per_break
 
   claim if succeeds { result == total } else { total > Int.max_value() }

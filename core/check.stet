@@ -120,3 +120,8 @@ pub spec fn Check.digits_for(self, remainder: Int) -> [Int] {
 
   numeral(@radix, (@prime + 2 - remainder * @values % @prime) % @prime, @symbols)
 }
+
+// The digits and then the check, if the digits before these left this remainder.
+pub spec fn Check.appended_to(self, remainder: Int, digits: [Int]) -> [Int] {
+  digits + @digits_for(@remainder_after(remainder, digits))
+}

@@ -6,7 +6,7 @@ must not panic
 import anybase { Codec, Options }
 
 fn facts(codec: Codec, size: Size) -> Text {
-  block = "{codec.block_bytes()} in {codec.block_symbols()}"
+  block = "{codec.block_bytes()} in {codec.block_symbols()} and {codec.check_symbols()}"
   counts = "{codec.symbol_count(size)} {codec.max_decoded_size(size) else 0}"
   lengths = "{codec.encoded_length(size)} {codec.max_encoded_size(size)}"
   "{codec.symbols()} {codec.keeps_order()} {block} {counts} {lengths}"

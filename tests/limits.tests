@@ -1,5 +1,5 @@
 import anybase { Codec, LimitTooLarge, Options, Positive }
-import ./samples
+import ./samples { ideographs }
 
 test "the largest limit gets the best block within it" {
   codec = Codec(samples.decimal, Options { max_block_bytes: 10_000 })
@@ -27,10 +27,6 @@ test "256 symbols accept a huge limit, and 512 don't" {
   codec = Codec(ideographs(256), options)
   expect (codec.block_bytes(), codec.block_symbols()) == (1, 1)
   expect Codec(ideographs(512), options) fails LimitTooLarge { limit: 10_001, largest: 10_000 }
-}
-
-fn ideographs(count: Size) -> Text {
-  Text.from_chars(List.filled_by(count, i => Char.of(u32(0x4e00 + i)) else panic("too many")))
 }
 
 test "wrong symbols or separators are reported before the limit" {

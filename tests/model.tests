@@ -3,7 +3,14 @@
 import anybase { DecodeError, Problem }
 import big { Nat }
 
-pub data Model { symbols: List<Char>, digits: Map<Char, Int>, widths: List<Int>, block: Int }
+pub data Model {
+  symbols: List<Char>,
+  digits: Map<Char, Int>,
+  widths: List<Int>,
+  block: Int,
+  check: Int,
+  prime: Int,
+}
 
 pub type Outcome = bytes(List<u8>) | error(DecodeError)
 
@@ -16,7 +23,7 @@ fn inputs(from: Int, to: Int) -> Nat {
   total
 }
 
-pub fn Model.new(symbols: Str, limit: Int) -> Model {
+pub fn Model.new(symbols: Str, limit: Int, check: Int = 0) -> Model {
   radix = symbols.char_count()
   var widths: List<Int> = [0]
   for length in 1..=limit {
@@ -34,13 +41,49 @@ pub fn Model.new(symbols: Str, limit: Int) -> Model {
 
   var digits = Map<Char, Int>()
   for digit, symbol in symbols.char_list() { digits[symbol] = digit }
-  Model { symbols: symbols.char_list(), digits, widths: copy widths[..block + 1], block }
+  var prime = radix.pow(check) - 1
+  while check > 0 and not is_prime(prime) { prime -= 1 }
+  Model {
+    symbols: symbols.char_list(),
+    digits,
+    widths: copy widths[..block + 1],
+    block,
+    check,
+    prime,
+  }
+}
+
+fn is_prime(number: Int) -> Bool {
+  for factor in 2..=number.isqrt() {
+    if number % factor == 0 { return false }
+  }
+
+  true
 }
 
 pub fn Model.encode(self, bytes: [u8]) -> Text {
   var text = ""
   for block in bytes.chunks(@block) { text.add(@spell(@number(block), @widths[block.size])) }
-  text
+  text + @check_for(text)
+}
+
+// The check is what has to be added to a check of zeros, to reach the next remainder of 2.
+fn Model.check_for(self, text: Str) -> Text {
+  if @check == 0 { return "" }
+  digits = text.char_list().map(char => @digits.get(char) else panic("it's a symbol"))
+  number = @value([1] + digits + List.filled(@check, 0))
+  division = number.div_rem(power(@prime, 1)) else panic("the prime isn't 0")
+  remainder = Int(division.remainder.to_u64() else panic("it's below the prime"))
+  @spell(power(if remainder <= 2 { 2 - remainder } else { @prime + 2 - remainder }, 1), @check)
+}
+
+fn Model.value(self, digits: [Int]) -> Nat {
+  var number = Nat.zero()
+  for digit in digits {
+    number = number.mul(power(@symbols.size, 1)).add(power(digit, 1))
+  }
+
+  number
 }
 
 // Reads a character at a time, and stops as soon as it can see a problem.
@@ -78,11 +121,7 @@ fn refusal(offset: Int, problem: Problem) -> Outcome { :error(DecodeError { offs
 // The block or the ending that's written as these digits. It makes a guess for each length, and
 // writes that to see whether it's right.
 fn Model.source_of(self, digits: [Int]) -> List<u8>? {
-  var number = Nat.zero()
-  for digit in digits {
-    number = number.mul(power(@symbols.size, 1)).add(power(digit, 1))
-  }
-
+  number = @value(digits)
   for length in 1..=@block {
     if @widths[length] != digits.size { continue }
     value = number.checked_sub(@range_start(length)) else continue

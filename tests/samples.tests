@@ -5,6 +5,7 @@ import random
 import ./model { Outcome }
 
 pub const decimal = "0123456789"
+pub const crockford = "0123456789ABCDEFGHJKMNPQRSTVWXYZ"
 pub const base32 = "ABCDEFGHIJKLMNOPQRSTUVWXYZ234567"
 pub const base64 = "ABCDEFGHIJKLMNOPQRSTUVWXYZabcdefghijklmnopqrstuvwxyz0123456789+/"
 
@@ -17,6 +18,10 @@ pub fn symbols(count: Size) -> Text { Text.from_chars(List.filled_by(count, i =>
 pub fn symbol(position: Size) -> Char {
   code = u32('!') + u32(position)
   Char.of(if code < 0xd800 { code } else { code + 0x800 }) else panic("too many")
+}
+
+pub fn ideographs(count: Size) -> Text {
+  Text.from_chars(List.filled_by(count, i => Char.of(u32(0x4e00 + i)) else panic("too many")))
 }
 
 pub fn noise(size: Size, seed: u64 = 1) -> List<u8> {

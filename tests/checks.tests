@@ -1,0 +1,106 @@
+import anybase { CheckOutOfRange, Codec, LimitTooLarge, Options, Positive }
+import ./model { Model }
+import ./samples
+
+fn checked(symbols: Str, check_symbols: Positive) -> Codec {
+  Codec(symbols, Options { check_symbols })
+}
+
+fn decimal() -> Codec { checked(samples.decimal, 2) }
+
+fn dashed() -> Codec {
+  Codec(samples.crockford, Options { check_symbols: 3, line_width: 4, line_break: "-" })
+}
+
+fn expect_code(codec: Codec, bytes: [u8], text: Str) { expect codec.encode(bytes) == text }
+
+test "a codec says how many check symbols it has" {
+  expect Codec(samples.decimal).check_symbols() == 0
+  expect decimal().check_symbols() == 2
+}
+
+test "decimal codes end with their check, even for an empty input" {
+  expect_code(decimal(), "hello", "044837820324780")
+  expect_code(decimal(), [], "96")
+  expect_code(decimal(), [0], "00009")
+  expect_code(decimal(), [0, 0], "0000023")
+  expect_code(decimal(), [3], "00300")
+}
+
+test "predictions count the check" {
+  codec = decimal()
+  expect (codec.symbol_count(5), codec.encoded_length(5), codec.max_encoded_size(5)) == (15, 15, 15)
+  expect [15, 2, 0, 1, 13].map(symbols => codec.max_decoded_size(symbols))
+    == [5, 0, none, none, none]
+}
+
+test "check symbols fill lines like any others" {
+  expect_code(dashed(), [0, 0, 1, 2, 3], "0000-20G3-6R2")
+  expect (dashed().symbol_count(5), dashed().encoded_length(5)) == (11, 13)
+}
+
+test "a check can follow an ending that's as wide as a block" {
+  codec = checked(samples.ideographs(4096), 2)
+  expect codec.symbol_count(6) == codec.block_symbols() + 2
+  expect_code(codec, "hello!", "\u{4f00}\u{5486}\u{536c}\u{54c6}\u{5d21}\u{4ed5}\u{54c4}")
+}
+
+test "the largest checks and the smallest" {
+  expect_code(checked(samples.decimal, 14), "hello", "044837820324717893788512252")
+  expect_code(checked("0123456789abcdef", 12), "hello", "68656c6c6facf0a0030232")
+  expect_code(checked("01", 2), "A", "0100000110")
+}
+
+test "a check that's too short or too long is refused" {
+  symbols = each(1, 15, Int.max_value())
+  expect checked(samples.decimal, symbols) fails CheckOutOfRange { symbols, largest: 14 }
+}
+
+test "a refused check has a message that says why" {
+  message = checked(samples.decimal, 15).symbols() catch error { "{error}" }
+  expect message == "a check can't have 15 symbols: this alphabet allows at least 2 and at most 14"
+}
+
+test "wrong symbols, separators and limits are reported before the check" {
+  options = Options { check_symbols: 15 }
+  expect Codec(samples.decimal, Options {
+    ..options,
+    max_block_bytes: 10_001,
+  }) fails LimitTooLarge { .. }
+
+  expect Codec("001", options) fails :repeated_symbol('0')
+  expect Codec("001", Options { check_symbols: 1 }) fails :repeated_symbol('0')
+  expect Codec(samples.decimal, Options { ..options, ignored: "9" }) fails :separator_is_symbol('9')
+}
+
+type Count = Int where 2 <= it <= 300
+type CheckSize = Int where 2 <= it <= 4
+type Width = Int where 1 <= it <= 12
+
+test "any stream has the model's check, and the predicted length" (
+  count: Count,
+  check_symbols: CheckSize,
+  width: Width,
+  bytes: List<u8>,
+  cuts: List<u8>,
+) {
+  symbols = samples.symbols(count)
+  codec = Codec(symbols, Options { check_symbols, line_width: width })
+  var encoder = codec.encoder(), text = ""
+  for chunk in samples.cut(bytes, cuts) { text.add(encoder.push(chunk)) }
+  text.add(encoder.finish())
+
+  unbroken = Model(symbols, 8, check_symbols).encode(bytes).char_list()
+  expect text == unbroken.chunks(width).map(line => Text.from_chars(line)).join("\n")
+  expect codec.symbol_count(bytes.size) == unbroken.size
+  expect codec.encoded_length(bytes.size) == text.char_count()
+  expect codec.max_encoded_size(bytes.size) >= text.size
+  if count <= 256 { expect codec.max_decoded_size(unbroken.size) == bytes.size }
+}
+
+test "inputs of equal length keep their order with a check" (count: Count, pairs: List<(u8, u8)>) {
+  codec = checked(samples.symbols(count), 2)
+  a = pairs.map(pair => pair.0)
+  b = pairs.map(pair => pair.1)
+  expect (codec.encode(a) < codec.encode(b)) == (a < b)
+}
