@@ -1,7 +1,7 @@
 part of anybase
 
 // The first thing that's wrong with a text. `offset` counts bytes from the start of the whole text,
-// however it was cut into chunks, and is where the bad character or the bad block begins.
+// however it was cut into chunks, and is where the bad character, block or check begins.
 pub data DecodeError { offset: Int, problem: Problem }
 
 pub type Problem =
@@ -10,6 +10,7 @@ pub type Problem =
   | impossible_block   // No bytes give this block's symbols.
   | impossible_length  // No ending has this many symbols, so some may have been lost or added.
   | too_long           // A stream has more bytes than an offset can count.
+  | wrong_check        // The check doesn't match, so any of the symbols may be wrong.
 
 DecodeError is Shown {
   fn text(self) -> Text {
@@ -19,6 +20,8 @@ DecodeError is Shown {
       :impossible_block => "no input gives the block at byte {@offset}"
       :impossible_length => "the last block, at byte {@offset}, has an impossible length"
       :too_long => "the text is longer than {@offset} bytes"
+      :wrong_check =>
+        "the check at byte {@offset} doesn't match: the mistake may be anywhere in the text"
     }
   }
 }
@@ -57,8 +60,13 @@ type Reader {
   partial_char: List<u8> = [],  // the start of a character that the last chunk cut off
   pending: List<Digit> = [],    // scanned, but not yet converted
   pending_offset: Int = 0,      // of the first pending digit's symbol
+
+  // The last digits so far may be the check, so they become pending only when others follow them.
+  held: List<Digit> = [],
+  held_offsets: List<Int> = [],            // of each held digit's symbol
+  remainder: Remainder = first_remainder,  // of all the digits before the held ones
 }
-  claim are_digits(@codec.layout.radix, @pending)
+  claim are_digits(@codec.layout.radix, @pending), are_digits(@codec.layout.radix, @held)
 
 pub fn Codec.decoder(self) -> Decoder {
   claim result.pushed_size() == 0
@@ -70,7 +78,9 @@ pub fn Codec.decoder(self) -> Decoder {
   Decoder { reader: Reader { codec: self } }
 }
 
-// Returns the bytes of each block that this chunk completes. It may end inside a character.
+// Returns the bytes of each block that this chunk completes. It may end inside a character. With a
+// check, a block waits until that many more symbols have followed it, and its bytes can't be
+// trusted until `finish` has succeeded.
 pub fn Decoder.push(edit self, chunk: [u8]) -> List<u8> fails DecodeError {
   spec layout = (old @reader).codec.layout.value
   spec size = (old self).pushed_size() + chunk.size
@@ -136,6 +146,25 @@ fn Reader.finish(self) -> List<u8> fails DecodeError {
 
   prove @codec.advanced(@progress(), @partial_char[..0]) == @progress()
   if not @partial_char.is_empty() { fail DecodeError { offset: @offset, problem: :not_utf8 } }
+  if @held.size < @codec.check_symbols() {
+    fail DecodeError { offset: 0, problem: :impossible_length }
+  }
+
+  ending = @read_ending()
+  if not @held.is_empty() and @held != @codec.check.digits(@remainder) {
+    fail DecodeError { offset: @held_offsets[0], problem: :wrong_check }
+  }
+
+  ending
+}
+
+fn Reader.read_ending(self) -> List<u8> fails DecodeError {
+  claim if fails error { @codec.ending_error(@progress()) == error.refusal() }
+  claim if succeeds {
+    @codec.ending_error(@progress()) is none
+      and @pending == input_digits(@codec.layout.value, result)
+  }
+
   if @pending.is_empty() { return [] }
   if @codec.layout.longest_in(@pending.size) is none {
     fail DecodeError { offset: @pending_offset, problem: :impossible_length }
@@ -250,14 +279,14 @@ fn Reader.read_piece(edit self, piece: [u8], edit bytes: List<u8>) fails DecodeE
   claim if codec.alphabet.digits_in(piece[..size]).size == 0 { Base.to_bytes never called }
 
   waiting = @pending.size
-  scanned = @codec.alphabet.scan(piece, edit @pending)
-  if @pending.size > waiting {
+  scanned = @scan(piece)
+  added = @pending.size - waiting
+  if added > 0 {
     @convert_blocks(edit bytes)
     prove @pending == stop.pending
-    if not @pending.is_empty()
-        and @codec.alphabet.find_last_symbols(piece[..scanned], @pending.size) is some(at) {
-      proof places_shift(codec.alphabet.value, piece[..scanned], 0, @offset)
-      @pending_offset = @offset + at
+    if 1 <= @pending.size <= added {
+      @pending_offset =
+        @held_offsets.get(added - @pending.size) else @locate_pending(piece[..scanned])
     }
 
     if @has_impossible_block() {
@@ -265,12 +294,37 @@ fn Reader.read_piece(edit self, piece: [u8], edit bytes: List<u8>) fails DecodeE
     }
   }
 
+  if @codec.check_symbols() > 0 { @locate_held(piece[..scanned]) }
   @offset += scanned
   if scanned < piece.size {
     (char, _) = piece.decode_char(scanned)
       else fail DecodeError { offset: @offset, problem: :not_utf8 }
     fail DecodeError { offset: @offset, problem: :unknown_symbol(char) }
   }
+}
+
+// Makes the piece's digits pending, apart from those that may be the check. Returns the number of
+// bytes before the first bad character.
+fn Reader.scan(edit self, piece: [u8]) -> Size {
+  if @codec.check_symbols() == 0 { return @codec.alphabet.scan(piece, edit @pending) }
+  scanned = @codec.alphabet.scan(piece, edit @held)
+  released = @held[..max(@held.size - @codec.check_symbols(), 0)]
+  @remainder = @codec.check.add(@codec.base.value, @remainder, released)
+  @pending.extend(released)
+  @held.remove_range(0, released.size)
+  scanned
+}
+
+// Returns the offset of the first pending digit's symbol, which is in the text that was just
+// scanned.
+fn Reader.locate_pending(self, text: [u8]) -> Int {
+  proof places_shift(@codec.alphabet.value, text, 0, @offset)
+  @offset + (@codec.alphabet.find_last_symbols(text, @pending.size + @held.size) else never)
+}
+
+fn Reader.locate_held(edit self, text: [u8]) {
+  @held_offsets.append(@codec.alphabet.last_places(text, @offset, @held.size))
+  @held_offsets.remove_range(0, @held_offsets.size - @held.size)
 }
 
 // Converts the pending digits, up to the first block that's incomplete or whose number is too

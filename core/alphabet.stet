@@ -267,6 +267,27 @@ pub fn Alphabet.find_last_symbols(self, text: [u8], count: Size) -> Size? {
   none
 }
 
+// Returns where each of the text's last symbols begins, up to `count` of them, if the text begins
+// at `offset`.
+pub fn Alphabet.last_places(self, text: [u8], offset: Int, count: Size) -> List<Int> {
+  proved require offset + text.size < 1 << 63
+
+  spec all = @places_in(text, offset)
+
+  claim result == all[max(all.size - count, 0)..]
+
+  var places = List<Int>()
+  for at in reverse 0..text.size {
+    invariant places == @places_in(text[at..], offset + at), places.size <= count
+
+    proof places_of_suffix(self, text, offset, at + 1)
+    if places.size == count { break }
+    if @has_symbol_at(text, at) { places.insert(0, offset + at) }
+  }
+
+  places
+}
+
 inline fn Alphabet.has_symbol_at(self, text: [u8], at: Size) -> Bool {
   require at < text.size
 

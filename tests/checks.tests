@@ -1,6 +1,6 @@
-import anybase { CheckOutOfRange, Codec, LimitTooLarge, Options, Positive }
+import anybase { CheckOutOfRange, Codec, DecodeError, LimitTooLarge, Options, Positive, Problem }
 import ./model { Model }
-import ./samples
+import ./samples { decode_chunks }
 
 fn checked(symbols: Str, check_symbols: Positive) -> Codec {
   Codec(symbols, Options { check_symbols })
@@ -12,7 +12,17 @@ fn dashed() -> Codec {
   Codec(samples.crockford, Options { check_symbols: 3, line_width: 4, line_break: "-" })
 }
 
-fn expect_code(codec: Codec, bytes: [u8], text: Str) { expect codec.encode(bytes) == text }
+fn expect_code(codec: Codec, bytes: [u8], text: Str) {
+  expect codec.encode(bytes) == text
+  expect codec.decode(text) == bytes
+  expect decode_chunks(codec, text.bytes.map(byte => [byte])) == :bytes(bytes)
+}
+
+fn expect_error(codec: Codec, text: Str, problem: Problem, offset: Int) {
+  error = DecodeError { offset, problem }
+  expect codec.decode(text) fails error
+  expect decode_chunks(codec, text.bytes.map(byte => [byte])) == :error(error)
+}
 
 test "a codec says how many check symbols it has" {
   expect Codec(samples.decimal).check_symbols() == 0
@@ -27,6 +37,54 @@ test "decimal codes end with their check, even for an empty input" {
   expect_code(decimal(), [3], "00300")
 }
 
+test "a wrong digit, a swap and a larger check with the same remainder are refused" {
+  expect_error(decimal(), "044839820324780", :wrong_check, 13)
+  expect_error(decimal(), "044873820324780", :wrong_check, 13)
+  expect_error(decimal(), "00397", :wrong_check, 3)
+}
+
+test "a wrong check's message says that the mistake may be anywhere" {
+  error = DecodeError { offset: 13, problem: :wrong_check }
+  expect "{error}" == "the check at byte 13 doesn't match: the mistake may be anywhere in the text"
+}
+
+test "a text that's too short for its check or its ending has an impossible length" {
+  expect_error(decimal(), each("", "7", "04483782032478"), :impossible_length, 0)
+  expect_error(dashed(), "--6R-", :impossible_length, 0)
+}
+
+test "a bad block comes before a bad character only if a check could lie between them" {
+  nines = "9".repeat(17)
+  expect_error(decimal(), nines + "0x", :unknown_symbol('x'), 18)
+  expect_error(decimal(), nines + "00x", :impossible_block, 0)
+}
+
+test "the check is judged last" {
+  expect_error(decimal(), "x", :unknown_symbol('x'), 0)
+  expect_error(decimal(), "00397x", :unknown_symbol('x'), 5)
+  expect_error(decimal(), "25600", :impossible_block, 0)
+  expect decimal().decode(['7', 0xe2]) fails DecodeError { offset: 1, problem: :not_utf8 }
+}
+
+test "a decoder gives a block as soon as a check's worth of symbols have followed it" {
+  codec = checked(samples.decimal, each(2, 5))
+  input = samples.noise(22)
+  var decoder = codec.decoder(), bytes = List<u8>()
+  for at, byte in codec.encode(input).bytes {
+    bytes.append(decoder.push([byte]))
+    expect bytes == input[..max(at + 1 - codec.check_symbols(), 0) / 17 * 7]
+  }
+
+  expect bytes + decoder.finish() == input
+}
+
+test "offsets count the separators among the held symbols, across pieces" {
+  codec = Codec(samples.decimal, Options { check_symbols: 2, ignored: "—" })
+  gap = "—".repeat(each(1, 3000))
+  expect_error(codec, "003{gap}9{gap}7{gap}", :wrong_check, 3 + gap.size)
+  expect_error(codec, "{gap}2{gap}5{gap}6{gap}0{gap}0", :impossible_block, gap.size)
+}
+
 test "predictions count the check" {
   codec = decimal()
   expect (codec.symbol_count(5), codec.encoded_length(5), codec.max_encoded_size(5)) == (15, 15, 15)
@@ -37,12 +95,15 @@ test "predictions count the check" {
 test "check symbols fill lines like any others" {
   expect_code(dashed(), [0, 0, 1, 2, 3], "0000-20G3-6R2")
   expect (dashed().symbol_count(5), dashed().encoded_length(5)) == (11, 13)
+  expect dashed().decode("000020G36-R2--") == [0, 0, 1, 2, 3]
+  expect_error(dashed(), "0002-00G3-6R2", :wrong_check, 10)
 }
 
 test "a check can follow an ending that's as wide as a block" {
   codec = checked(samples.ideographs(4096), 2)
   expect codec.symbol_count(6) == codec.block_symbols() + 2
   expect_code(codec, "hello!", "\u{4f00}\u{5486}\u{536c}\u{54c6}\u{5d21}\u{4ed5}\u{54c4}")
+  expect_error(codec, "\u{4f00}\u{5486}\u{536c}\u{54c6}\u{5d21}\u{4ed5}\u{54c5}", :wrong_check, 15)
 }
 
 test "the largest checks and the smallest" {

@@ -26,7 +26,7 @@ const broken: List<List<u8>> = [
 data Setup { codec: Codec, model: Model, line_width: Positive?, separators: Text }
 
 // The alphabet is shuffled. It starts in ASCII, or just before its characters get wider.
-fn Setup.new(count: Size, limit: Size, edit rng: Rng) -> Setup {
+fn Setup.new(count: Size, limit: Size, edit rng: Rng, check_symbols: Positive? = none) -> Setup {
   skipped = pick([0, 0, 90, 2010, 63_450], edit rng)
   var symbols = List.filled_by(count, i => samples.symbol(skipped + i))
   rng.shuffle(edit symbols)
@@ -36,11 +36,12 @@ fn Setup.new(count: Size, limit: Size, edit rng: Rng) -> Setup {
     line_width,
     line_break,
     ignored: pick(["", ignored], edit rng),
+    check_symbols,
   }
 
   Setup {
     codec: Codec(Text.from_chars(symbols), options),
-    model: Model(Text.from_chars(symbols), limit),
+    model: Model(Text.from_chars(symbols), limit, check_symbols else 0),
     line_width,
     separators: options.ignored + if line_width is none { "" } else { line_break },
   }
@@ -144,4 +145,50 @@ test "the damage leads to every problem, and sometimes to other bytes" {
   expect problems.size < outcomes.size
   expect problems.has(:not_utf8) and problems.any(problem => problem is :unknown_symbol(_))
   expect problems.has(:impossible_block) and problems.has(:impossible_length)
+}
+
+// The model is slow to find a large prime, so the check has at most 2^32 values.
+fn Setup.with_check(count: Size, limit: Size, edit rng: Rng) -> Setup {
+  longest = max(2, 32 / count.bit_width())
+  Setup(count, limit, edit rng, 2 + rng.below(longest - 1))
+}
+
+test "with a check, any text and its damage match the model" (
+  count: Count,
+  limit: Limit,
+  seed: u64,
+) {
+  var rng = random.new(seed)
+  _ = Setup.with_check(count, limit, edit rng).check_short_inputs(5, edit rng)
+}
+
+test "so do those whose check may be longer than a block" (limit: Limit, seed: u64) {
+  var rng = random.new(seed)
+  count = pick([2, 3, 10, 16, 64, 256, 257], edit rng)
+  _ = Setup.with_check(count, limit, edit rng).check_short_inputs(5, edit rng)
+}
+
+test "so do those whose check follows endings that share a width" {
+  set_time_limit(120s)
+  count = each(4096, 0x1_0100)
+  var rng = random.new(u64(count))
+  _ = Setup.with_check(count, each(2, 9), edit rng).check_short_inputs(200, edit rng)
+}
+
+test "so do checked texts of several pieces" {
+  set_time_limit(120s)
+  count = each(10, 64, 2048)
+  var rng = random.new(u64(count))
+  for _ in 0..4 {
+    _ = Setup.with_check(count, 8, edit rng).check(4000, edit rng)
+  }
+}
+
+test "with a check, the damage leads to every problem" {
+  var rng = random.new(1)
+  outcomes = Setup.with_check(each(10, 64), 8, edit rng).check_short_inputs(200, edit rng)
+  problems = outcomes.filter_map(outcome => if outcome is :error(e) { e.problem } else { none })
+  expect problems.has(:not_utf8) and problems.any(problem => problem is :unknown_symbol(_))
+  expect problems.has(:impossible_block) and problems.has(:impossible_length)
+  expect problems.has(:wrong_check)
 }

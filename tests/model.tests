@@ -86,18 +86,26 @@ fn Model.value(self, digits: [Int]) -> Nat {
   number
 }
 
-// Reads a character at a time, and stops as soon as it can see a problem.
+// Reads a character at a time, and stops as soon as it can see a problem. A symbol joins a block
+// only when a check's worth of others have followed it.
 pub fn Model.decode(self, text: [u8], separators: Str) -> Outcome {
   var bytes = List<u8>(), block = List<Int>(), block_at = 0, at = 0
+  var seen = List<Char>(), offsets = List<Int>()
   while at < text.size {
     (char, size) = text.decode_char(at) else return refusal(at, :not_utf8)
     if not separators.char_list().has(char) {
-      digit = @digits.get(char) else return refusal(at, :unknown_symbol(char))
+      if not @digits.has(char) { return refusal(at, :unknown_symbol(char)) }
+      seen.push(char)
+      offsets.push(at)
+    }
+
+    if not separators.char_list().has(char) and seen.size > @check {
+      next = seen.size - 1 - @check
 
       // A full width that's still here is an ending, and nothing may follow one.
       if block.size == @widths[@block] { return refusal(block_at, :impossible_block) }
-      if block.is_empty() { block_at = at }
-      block.push(digit)
+      if block.is_empty() { block_at = offsets[next] }
+      block.push(@digits.get(seen[next]) else panic("it's a symbol"))
       if block.size == @widths[@block] {
         source = @source_of(block) else return refusal(block_at, :impossible_block)
         if source.size == @block {
@@ -110,10 +118,18 @@ pub fn Model.decode(self, text: [u8], separators: Str) -> Outcome {
     at += size
   }
 
-  if block.is_empty() { return :bytes(bytes) }
-  if not @widths.has(block.size) { return refusal(block_at, :impossible_length) }
-  ending = @source_of(block) else return refusal(block_at, :impossible_block)
-  :bytes(bytes + ending)
+  if seen.size < @check { return refusal(0, :impossible_length) }
+  if not block.is_empty() {
+    if not @widths.has(block.size) { return refusal(block_at, :impossible_length) }
+    bytes.append(@source_of(block) else return refusal(block_at, :impossible_block))
+  }
+
+  check_at = seen.size - @check
+  if Text.from_chars(seen[check_at..]) != @check_for(Text.from_chars(seen[..check_at])) {
+    return refusal(offsets[check_at], :wrong_check)
+  }
+
+  :bytes(bytes)
 }
 
 fn refusal(offset: Int, problem: Problem) -> Outcome { :error(DecodeError { offset, problem }) }
