@@ -54,4 +54,11 @@ fn main() {
   time("64 ASCII, in lines", Codec(symbols_from('!', 64), Options { line_width: 76 }), bytes)
   time("62 ASCII", Codec(symbols_from('!', 62), Options { max_block_bytes: 32 }), bytes)
   time("2048 CJK", Codec(symbols_from(0x4e00, 2048)), bytes)
+  for count in [10, 64] {
+    time(
+      "{count} ASCII, checked",
+      Codec(symbols_from('!', count), Options { check_symbols: 4 }),
+      bytes,
+    )
+  }
 }

@@ -15,8 +15,7 @@ pub data CheckOutOfRange { symbols: Int, largest: Int }
 
 CheckOutOfRange is Shown {
   fn text(self) -> Text {
-    asked = @symbols.with_noun("symbol")
-    "a check can't have {asked}: this alphabet allows at least 2 and at most {@largest}"
+    "the number of check symbols can't be {@symbols}: this alphabet allows from 2 to {@largest}"
   }
 }
 

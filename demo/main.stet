@@ -9,6 +9,7 @@ data Arguments {
   decode: Bool,         // turn text back into bytes
   block: Positive = 8,  // the most bytes in a block
   wrap: Positive?,      // symbols on each line
+  check: Positive?,     // check symbols at the end of the text
   sortable: Bool,       // make the text sort like the bytes
   symbols: Text,        // the alphabet
 }
@@ -33,6 +34,7 @@ fn main() -> u8 {
     max_block_bytes: arguments.block,
     line_width: arguments.wrap,
     sortable: arguments.sortable,
+    check_symbols: arguments.check,
     ignored: "\r\n",
   }
 

@@ -18,6 +18,7 @@ round_trip() {
 round_trip 0123456789
 round_trip --block 100 --wrap 70 0123456789
 round_trip --sortable 'z€é😀a'
+round_trip --check 14 --wrap 70 0123456789
 
 round_trip --wrap 76 ABCDEFGHIJKLMNOPQRSTUVWXYZabcdefghijklmnopqrstuvwxyz0123456789+/
 base64 < "$work/input" | tr -d = | cmp - "$work/text"
@@ -39,3 +40,24 @@ printf hello | timeout 10 "$demo" --block 1000000 0123456789 > "$work/text" 2> "
 test "$status" = 1
 test ! -s "$work/text"
 grep -q "a block limit of 1000000 bytes is too large: this alphabet allows at most 10000\b" "$work/error"
+
+# A check ends the text, and a wrong digit is refused.
+test "$(printf hello | "$demo" --check 2 0123456789)" = 044837820324780
+status=0
+printf 044839820324780 | "$demo" --decode --check 2 0123456789 > /dev/null 2> "$work/error" || status=$?
+test "$status" = 1
+grep -qF "the check at byte 13 doesn't match: the mistake may be anywhere in the text" "$work/error"
+
+# So is one near the start of a long text, where it's found only at the end.
+"$demo" --check 12 0123456789abcdef < "$work/input" > "$work/text"
+status=0
+sed 's/^0/1/' "$work/text" | "$demo" --decode --check 12 0123456789abcdef > /dev/null 2> "$work/error" || status=$?
+test "$status" = 1
+grep -qF "the check at byte $(($(wc -c < "$work/input") * 2)) doesn't match" "$work/error"
+
+# A huge check is refused before anything is written.
+status=0
+printf hello | timeout 10 "$demo" --check 9223372036854775807 0123456789 > "$work/text" 2> "$work/error" || status=$?
+test "$status" = 1
+test ! -s "$work/text"
+grep -q "check symbols can't be 9223372036854775807: this alphabet allows from 2 to 14\b" "$work/error"

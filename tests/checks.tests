@@ -119,7 +119,7 @@ test "a check that's too short or too long is refused" {
 
 test "a refused check has a message that says why" {
   message = checked(samples.decimal, 15).symbols() catch error { "{error}" }
-  expect message == "a check can't have 15 symbols: this alphabet allows at least 2 and at most 14"
+  expect message == "the number of check symbols can't be 15: this alphabet allows from 2 to 14"
 }
 
 test "wrong symbols, separators and limits are reported before the check" {
