@@ -67,7 +67,7 @@ pub type Codec {
   layout: Frozen<Layout>,
   base: Frozen<Base>,
   lines: Frozen<Lines>?,
-  check: Check,
+  check: Frozen<Check>,
 }
   claim @layout.radix == @alphabet.symbols.size, @base.radix == @layout.radix
   claim @check.radix == @layout.radix
@@ -132,7 +132,7 @@ pub fn Codec.new(symbols: Str, options: Options = Options {}) -> Codec
   Codec {
     layout: Frozen.of(Layout(chosen.radix(), options.max_block_bytes)),
     base: Frozen.of(Base(chosen.radix())),
-    check: Check(chosen.radix(), options.check_symbols),
+    check: Frozen.of(Check(chosen.radix(), options.check_symbols)),
     alphabet: Frozen.of(chosen),
     lines,
   }

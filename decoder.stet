@@ -43,7 +43,7 @@ pub fn Codec.decode(self, text: [u8]) -> List<u8> fails DecodeError {
   var bytes = decoder.push(text)
   ending = decoder.finish()
   proof input_join(@layout.value, bytes, ending)
-  bytes.append(ending)
+  if not ending.is_empty() { bytes.append(ending) }
   bytes
 }
 
@@ -219,7 +219,8 @@ fn Reader.read(edit self, text: [u8]) -> List<u8> fails DecodeError {
     rest = rest[piece.size..]
   }
 
-  @partial_char = copy rest
+  @partial_char.clear()
+  if not rest.is_empty() { @partial_char.extend(rest) }
   bytes
 }
 

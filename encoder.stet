@@ -8,8 +8,9 @@ pub fn Codec.encode(self, bytes: [u8]) -> Text {
   claim @reads_as(result, bytes) by { lines_are_read(self, @digits_for(bytes), 0) }
 
   var encoder = @encoder()
-  text = encoder.push(bytes)
-  text + encoder.finish()
+  var text = encoder.push(bytes)
+  encoder.write_rest(edit text)
+  text
 }
 
 // Encodes a stream. The texts from each `push` and from `finish` join up to what `encode` gives.
@@ -82,6 +83,14 @@ pub fn Encoder.finish(take self) -> Text {
   claim result == (old self).text_after([])
 
   var text = ""
+  @write_rest(edit text)
+  text
+}
+
+// This adds to a text, so that `encode` needn't allocate a second one.
+fn Encoder.write_rest(edit self, edit text: Text) {
+  claim text == old text + (old self).text_after([])
+
   if not @pending.is_empty() {
     @digits = endings.write(@codec.layout.value, @codec.base.value, @pending)
     @write_digits(edit text)
@@ -91,8 +100,6 @@ pub fn Encoder.finish(take self) -> Text {
     @digits = @codec.check.digits(@remainder)
     @write_digits(edit text)
   }
-
-  text
 }
 
 fn Encoder.write_blocks(edit self, bytes: [u8], edit text: Text) {
