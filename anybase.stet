@@ -20,7 +20,10 @@ import ./core/alphabet {
   readable_prefix, separators_are_skipped, symbol_is_read, symbols_keep_order, usable_in_any_order,
 }
 import ./core/base { Base, Shape }
-import ./core/check { Check, Remainder, first_remainder, is_allowed_check, is_largest_check }
+import ./core/check {
+  Check, Remainder, first_remainder, holding_joins, is_allowed_check, is_largest_check,
+  remainders_join,
+}
 import ./core/endings
 import ./core/format {
   agreeing_blocks, blocks_have_room, blocks_were_read, digits_keep_order, ending_is_left,

@@ -36,7 +36,7 @@ pub fn Codec.decode(self, text: [u8]) -> List<u8> fails DecodeError {
     if @reads_as(text, input) { succeeds and result == input }
   } by {
     real_text_is_accepted(self, text, input)
-    if succeeds { inputs_differ(@layout.value, result, input) }
+    if succeeds { same_digits_same_input(self, result, input) }
   }
 
   var decoder = @decoder()
@@ -44,6 +44,7 @@ pub fn Codec.decode(self, text: [u8]) -> List<u8> fails DecodeError {
   ending = decoder.finish()
   proof input_join(@layout.value, bytes, ending)
   if not ending.is_empty() { bytes.append(ending) }
+  proof accepted_text_has_check(self, text, bytes)
   bytes
 }
 
@@ -123,8 +124,7 @@ pub fn Decoder.finish(take self) -> List<u8> fails DecodeError {
   claim terminates
   claim if fails error { @error_after([]) == error.refusal() }
   claim if succeeds {
-    @error_after([]) is none
-      and @digits_after([]) == input_digits(@reader.codec.layout.value, result)
+    @error_after([]) is none and @reader.codec.is_checked(@digits_after([]), result)
   }
 
   if @error is some(error) { fail error }
@@ -141,6 +141,7 @@ fn Reader.finish(self) -> List<u8> fails DecodeError {
   claim if succeeds {
     @codec.first_error(@progress(), @partial_char) is none
       and @partial_char.is_empty()
+      and @held.size == @codec.check.symbols
       and @pending == input_digits(@codec.layout.value, result)
   }
 
@@ -188,9 +189,10 @@ fn Reader.read(edit self, text: [u8]) -> List<u8> fails DecodeError {
     @is_waiting() and is_whole(codec.layout.value, result) and every later: List<u8> {
       codec.first_error(start, text + later)
           == codec.first_error(@progress(), @partial_char + later)
-        and start.pending + codec.alphabet.digits_in(text + later)
+        and start.pending + start.held + codec.alphabet.digits_in(text + later)
           == input_digits(codec.layout.value, result)
             + @pending
+            + @held
             + codec.alphabet.digits_in(@partial_char + later)
     }
   }
@@ -204,11 +206,12 @@ fn Reader.read(edit self, text: [u8]) -> List<u8> fails DecodeError {
       codec.first_error(start, text + later) == codec.first_error(@progress(), rest + later)
     }
 
-    // Each digit has been converted, is pending, or is still to be read.
+    // Each digit has been converted, is pending or held, or is still to be read.
     invariant every later: List<u8> {
-      start.pending + codec.alphabet.digits_in(text + later)
+      start.pending + start.held + codec.alphabet.digits_in(text + later)
         == input_digits(codec.layout.value, bytes)
           + @pending
+          + @held
           + codec.alphabet.digits_in(rest + later)
     }
 
@@ -270,9 +273,10 @@ fn Reader.read_piece(edit self, piece: [u8], edit bytes: List<u8>) fails DecodeE
       and @progress() == stop
       and @has_no_block()
       and is_whole(codec.layout.value, bytes)
-      and input_digits(codec.layout.value, bytes) + @pending
+      and input_digits(codec.layout.value, bytes) + @pending + @held
         == input_digits(codec.layout.value, old bytes)
           + old @pending
+          + old @held
           + codec.alphabet.digits_in(piece)
   }
 
@@ -307,6 +311,16 @@ fn Reader.read_piece(edit self, piece: [u8], edit bytes: List<u8>) fails DecodeE
 // Makes the piece's digits pending, apart from those that may be the check. Returns the number of
 // bytes before the first bad character.
 fn Reader.scan(edit self, piece: [u8]) -> Size {
+  proved require @held.size <= @codec.check.symbols
+
+  spec codec = old @codec
+  spec digits = old @held + codec.alphabet.digits_in(piece[..codec.alphabet.readable_size(piece)])
+
+  claim result == codec.alphabet.readable_size(piece), result <= piece.size
+  claim @pending == old @pending + codec.check.before_last(digits),
+    @held == codec.check.last_of(digits)
+  claim @remainder == codec.check.remainder_after(old @remainder, codec.check.before_last(digits))
+
   if @codec.check_symbols() == 0 { return @codec.alphabet.scan(piece, edit @pending) }
   scanned = @codec.alphabet.scan(piece, edit @held)
   released = @held[..max(@held.size - @codec.check_symbols(), 0)]
@@ -319,11 +333,24 @@ fn Reader.scan(edit self, piece: [u8]) -> Size {
 // Returns the offset of the first pending digit's symbol, which is in the text that was just
 // scanned.
 fn Reader.locate_pending(self, text: [u8]) -> Int {
+  spec places = @codec.alphabet.places_in(text, @offset)
+
+  proved require @has_room(text.size), 1 <= @pending.size + @held.size <= places.size
+
+  claim result == places[places.size - @pending.size - @held.size]
+
   proof places_shift(@codec.alphabet.value, text, 0, @offset)
   @offset + (@codec.alphabet.find_last_symbols(text, @pending.size + @held.size) else never)
 }
 
 fn Reader.locate_held(edit self, text: [u8]) {
+  spec offsets = old @held_offsets + (old @codec).alphabet.places_in(text, old @offset)
+
+  proved require @has_room(text.size),
+    @held.size <= @held_offsets.size + @codec.alphabet.digits_in(text).size
+
+  claim @held_offsets == offsets[offsets.size - @held.size..]
+
   @held_offsets.append(@codec.alphabet.last_places(text, @offset, @held.size))
   @held_offsets.remove_range(0, @held_offsets.size - @held.size)
 }

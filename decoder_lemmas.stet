@@ -5,6 +5,9 @@ spec fn Reader.progress(self) -> Progress {
     offset: @offset,
     pending: @pending,
     pending_offset: if @pending.is_empty() { 0 } else { @pending_offset },
+    held: @held,
+    held_offsets: @held_offsets,
+    remainder: @remainder,
   }
 }
 
@@ -12,6 +15,16 @@ spec fn Reader.progress(self) -> Progress {
 spec fn Reader.has_no_block(self) -> Bool {
   not starts_with_block(@codec.layout.value, @pending)
     and not is_impossible(@codec.layout.value, @pending)
+    and @held.size == @held_offsets.size
+    and @held.size <= @codec.check.symbols
+}
+
+// Each held digit has its offset, and no more are held than the check has.
+spec fn Codec.can_reach(self, progress: Progress) -> Bool {
+  progress.held.size == progress.held_offsets.size
+    and progress.held.size <= @check.symbols
+    and are_digits(@layout.radix, progress.held)
+    and progress.remainder >= 0
 }
 
 spec fn Reader.is_waiting(self) -> Bool { @has_no_block() and is_partial_char(@partial_char) }
@@ -39,20 +52,28 @@ internal spec fn Decoder.has_given(
 internal spec fn Codec.format(self) -> Layout { @layout.value }
 
 proof fn progress_join(codec: Codec, start: Progress, a: [u8], b: [u8]) {
-  require codec.alphabet.is_readable(a)
+  require codec.can_reach(start), codec.alphabet.is_readable(a)
 
+  claim codec.can_reach(codec.advanced(start, a))
   claim codec.advanced(start, a + b) == codec.advanced(codec.advanced(start, a), b)
 
-  first = start.pending + codec.alphabet.digits_in(a)
-  more = codec.alphabet.digits_in(b)
+  check = codec.check.value
+  digits = start.held + codec.alphabet.digits_in(a)
+  offsets = start.held_offsets + codec.alphabet.places_in(a, start.offset)
+  first = check.before_last(digits)
+  more = check.before_last(check.last_of(digits) + codec.alphabet.digits_in(b))
   digits_join(codec.alphabet.value, a, b, start.offset)
-  leftover_join(codec.layout.value, first, more)
+  holding_joins(check, digits, codec.alphabet.digits_in(b))
+  holding_joins(check, offsets, codec.alphabet.places_in(b, start.offset + a.size))
+  leftover_join(codec.layout.value, start.pending + first, more)
+  remainders_join(check, start.remainder, first, more)
 }
 
 // The error in a text is the one in whatever follows a readable piece of it.
 proof fn error_is_later(codec: Codec, start: Progress, piece: [u8], later: [u8]) {
-  require codec.alphabet.is_readable(piece)
+  require codec.can_reach(start), codec.alphabet.is_readable(piece)
 
+  claim codec.can_reach(codec.advanced(start, piece))
   claim codec.first_error(start, piece + later)
     == codec.first_error(codec.advanced(start, piece), later)
 
@@ -71,7 +92,7 @@ proof fn error_is_final(codec: Codec, start: Progress, piece: [u8], later: [u8])
   spec size = codec.alphabet.readable_size(piece)
   spec seen = codec.visible_error(codec.advanced(start, piece[..size]), piece[size..])
 
-  require is_cut_cleanly(piece, later), seen is not none
+  require codec.can_reach(start), is_cut_cleanly(piece, later), seen is not none
 
   claim codec.first_error(start, piece + later) == seen
 
@@ -82,7 +103,11 @@ proof fn error_is_final(codec: Codec, start: Progress, piece: [u8], later: [u8])
   error_is_later(codec, start, piece[..size], unread)
   if is_impossible(codec.layout.value, stop.pending) {
     good = unread[..alphabet.readable_size(unread)]
-    leftover_grows_or_goes(codec.layout.value, stop.pending, alphabet.digits_in(good))
+    leftover_grows_or_goes(
+      codec.layout.value,
+      stop.pending,
+      codec.check.before_last(stop.held + alphabet.digits_in(good)),
+    )
     prove codec.first_error(stop, unread) == seen
   } else {
     prove utf8_whole(unread, 0) == utf8_whole(piece[size..], 0)
@@ -94,7 +119,7 @@ proof fn error_is_final(codec: Codec, start: Progress, piece: [u8], later: [u8])
 
 // What a text's first piece says about the whole text, however that goes on.
 proof fn piece_comes_first(codec: Codec, start: Progress, text: [u8], piece: [u8]) {
-  require piece.size <= text.size, piece == text[..piece.size]
+  require codec.can_reach(start), piece.size <= text.size, piece == text[..piece.size]
   require every later: List<u8> { is_cut_cleanly(piece, text[piece.size..] + later) }
 
   spec rest = text[piece.size..]

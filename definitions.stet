@@ -6,9 +6,7 @@ part of anybase
 pub spec fn Codec.text_for(self, bytes: [u8]) -> [u8] { @laid_out(@digits_for(bytes), 0) }
 
 // The digits for an input: those of its blocks and its ending, and then those of any check.
-pub spec fn Codec.digits_for(self, bytes: [u8]) -> [Int] {
-  @check.appended_to(first_remainder, input_digits(@layout.value, bytes))
-}
+pub spec fn Codec.digits_for(self, bytes: [u8]) -> [Int] { @checked_digits(first_remainder, bytes) }
 
 // The text has nothing but symbols and separators, and its symbols are those for this input.
 pub spec fn Codec.reads_as(self, text: [u8], bytes: [u8]) -> Bool {
@@ -30,8 +28,7 @@ pub spec fn DecodeError.refusal(self) -> Refusal { Refusal { offset: @offset, pr
 
 // All that an encoder has yet to return, if `later` is the rest of its input.
 pub spec fn Encoder.text_after(self, later: [u8]) -> [u8] {
-  digits = input_digits(@codec.layout.value, @pending + later)
-  @codec.laid_out(@codec.check.appended_to(@remainder, digits), @column)
+  @codec.laid_out(@codec.checked_digits(@remainder, @pending + later), @column)
 }
 
 // The number of bytes that a decoder has been given, if it hasn't failed.
@@ -43,9 +40,22 @@ pub spec fn Decoder.error_after(self, later: [u8]) -> Refusal? {
   @reader.codec.first_error(@reader.progress(), @reader.partial_char + later)
 }
 
-// The digits of all that a decoder has yet to return, if `later` is the rest of its text.
+// The digits of all that a decoder has yet to return, and of any check, if `later` is the rest of
+// its text.
 pub spec fn Decoder.digits_after(self, later: [u8]) -> [Int] {
-  @reader.pending + @reader.codec.alphabet.digits_in(@reader.partial_char + later)
+  @reader.pending + @reader.held + @reader.codec.alphabet.digits_in(@reader.partial_char + later)
+}
+
+// The digits for the rest of an input and then any check, if those so far left this remainder.
+internal spec fn Codec.checked_digits(self, remainder: Int, bytes: [u8]) -> [Int] {
+  claim are_digits(@layout.radix, result)
+
+  @check.appended_to(remainder, input_digits(@layout.value, bytes))
+}
+
+// These are the digits of the bytes, and then as many more as the check has.
+pub spec fn Codec.is_checked(self, digits: [Int], bytes: [u8]) -> Bool {
+  digits.size >= @check.symbols and @check.before_last(digits) == input_digits(@layout.value, bytes)
 }
 
 // The text for some digits, on a line that already has `column` symbols.
@@ -65,8 +75,16 @@ internal spec fn Codec.next_column(self, column: Int) -> Int {
   if column >= lines.width { 1 } else { column + 1 }
 }
 
-// How far a text has been read, and the digits that follow its whole blocks so far.
-internal spec data Progress { offset: Int = 0, pending: List<Int> = [], pending_offset: Int = 0 }
+// How far a text has been read, and the digits that follow its whole blocks so far. The last ones
+// are held apart, since they may be the check, and the remainder is of all those before them.
+internal spec data Progress {
+  offset: Int = 0,
+  pending: List<Int> = [],
+  pending_offset: Int = 0,
+  held: List<Int> = [],
+  held_offsets: List<Int> = [],
+  remainder: Int = first_remainder,
+}
 
 // The first error in the text that follows `start`.
 internal spec fn Codec.first_error(self, start: Progress, text: [u8]) -> Refusal? {
@@ -76,7 +94,7 @@ internal spec fn Codec.first_error(self, start: Progress, text: [u8]) -> Refusal
 
   size = @alphabet.readable_size(text)
   stop = @advanced(start, text[..size])
-  @visible_error(stop, text[size..]) else @ending_error(stop)
+  @visible_error(stop, text[size..]) else @final_error(stop)
 }
 
 // The progress after some symbols and separators.
@@ -87,8 +105,10 @@ internal spec fn Codec.advanced(self, start: Progress, text: [u8]) -> Progress {
     not starts_with_block(@layout.value, result.pending)
   claim if result.pending.size == 0 { result.pending_offset == 0 }
 
-  pending = leftover(@layout.value, start.pending + @alphabet.digits_in(text))
-  places = @alphabet.places_in(text, start.offset)
+  digits = start.held + @alphabet.digits_in(text)
+  offsets = start.held_offsets + @alphabet.places_in(text, start.offset)
+  pending = leftover(@layout.value, start.pending + @check.before_last(digits))
+  places = @check.before_last(offsets)
   pending_offset = if pending.size == 0 {
     0
   } else if pending.size <= places.size {
@@ -97,7 +117,14 @@ internal spec fn Codec.advanced(self, start: Progress, text: [u8]) -> Progress {
     start.pending_offset
   }
 
-  Progress { offset: start.offset + text.size, pending, pending_offset }
+  Progress {
+    offset: start.offset + text.size,
+    pending,
+    pending_offset,
+    held: @check.last_of(digits),
+    held_offsets: @check.last_of(offsets),
+    remainder: @check.remainder_after(start.remainder, @check.before_last(digits)),
+  }
 }
 
 // An error that doesn't depend on where the text ends. A bad block comes before a bad character.
@@ -113,6 +140,14 @@ internal spec fn Codec.visible_error(self, stop: Progress, unreadable: [u8]) -> 
 internal spec fn problem_with(unreadable: [u8]) -> Problem {
   if unreadable.size == 0 or not utf8_whole(unreadable, 0) { return :not_utf8 }
   :unknown_symbol(Char.of(u32(utf8_point(unreadable, 0))) else never)
+}
+
+// An error that's seen only when the text has ended. The check is judged last.
+internal spec fn Codec.final_error(self, stop: Progress) -> Refusal? {
+  if stop.held.size < @check.symbols { return Refusal { offset: 0, problem: :impossible_length } }
+  if @ending_error(stop) is some(refusal) { return refusal }
+  if stop.held == @check.digits_for(stop.remainder) { return none }
+  Refusal { offset: stop.held_offsets.first() else 0, problem: :wrong_check }
 }
 
 internal spec fn Codec.ending_error(self, stop: Progress) -> Refusal? {

@@ -58,9 +58,11 @@ pub fn Encoder.push(edit self, chunk: [u8]) -> Text {
 
     // The text so far is that of the blocks so far.
     invariant @codec.wrote(written, old @column, text, @column)
+    invariant @remainder == @codec.remainder_after(old @remainder, written)
 
     piece = blocks.first_items(piece_size.round_up(block_bytes))
     proof text_goes_on(@codec, written, old @column, text, @column, piece)
+    proof check_goes_on(@codec, old @remainder, written, piece)
     @write_blocks(piece, edit text)
     spec written += piece
     blocks = blocks[piece.size..]
@@ -70,7 +72,13 @@ pub fn Encoder.push(edit self, chunk: [u8]) -> Text {
   prove every later: List<u8> {
     (old self).text_after(chunk + later) == text + @text_after(later)
   } by {
-    text_goes_on(@codec, written, old @column, text, @column, @pending + later)
+    check_goes_on(@codec, old @remainder, written, @pending + later)
+    lines_join(
+      @codec,
+      input_digits(@codec.layout.value, written),
+      @codec.checked_digits(@remainder, @pending + later),
+      old @column,
+    )
   }
 
   text
@@ -91,6 +99,13 @@ pub fn Encoder.finish(take self) -> Text {
 fn Encoder.write_rest(edit self, edit text: Text) {
   claim text == old text + (old self).text_after([])
 
+  spec digits = input_digits(@codec.layout.value, @pending)
+  proof lines_join(
+    @codec,
+    digits,
+    @codec.check.digits_for(@codec.check.remainder_after(@remainder, digits)),
+    @column,
+  )
   if not @pending.is_empty() {
     @digits = endings.write(@codec.layout.value, @codec.base.value, @pending)
     @write_digits(edit text)

@@ -14,6 +14,10 @@ spec fn Codec.wrote(self, bytes: [u8], from: Int, text: [u8], to: Int) -> Bool {
     and to == @column_after(digits.size, from)
 }
 
+spec fn Codec.remainder_after(self, remainder: Int, bytes: [u8]) -> Int {
+  @check.remainder_after(remainder, input_digits(@layout.value, bytes))
+}
+
 proof fn lines_join(codec: Codec, a: [Int], b: [Int], column: Int) {
   decreases a.size
 
@@ -55,4 +59,24 @@ proof fn text_goes_on(codec: Codec, bytes: [u8], from: Int, text: [u8], to: Int,
 
   input_join(layout, bytes, later)
   lines_join(codec, input_digits(layout, bytes), input_digits(layout, later), from)
+}
+
+// After whole blocks, the check needs only their remainder.
+proof fn check_goes_on(codec: Codec, remainder: Int, bytes: [u8], later: [u8]) {
+  require remainder >= 0, is_whole(codec.layout.value, bytes)
+
+  spec layout = codec.layout.value
+  spec next = codec.remainder_after(remainder, bytes)
+
+  claim codec.remainder_after(remainder, bytes + later) == codec.remainder_after(next, later)
+  claim codec.checked_digits(remainder, bytes + later)
+    == input_digits(layout, bytes) + codec.checked_digits(next, later)
+
+  input_join(layout, bytes, later)
+  remainders_join(
+    codec.check.value,
+    remainder,
+    input_digits(layout, bytes),
+    input_digits(layout, later),
+  )
 }

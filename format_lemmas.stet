@@ -26,7 +26,24 @@ proof fn real_text_is_accepted(codec: Codec, text: [u8], bytes: [u8]) {
 
   claim codec.error_in(text) is none
 
+  digits = input_digits(codec.layout.value, bytes)
+  prove codec.check.before_last(codec.digits_for(bytes)) == digits
   ending_is_left(codec.layout.value, bytes)
+}
+
+// If a text has no error, what follows its blocks and its ending is their check.
+internal proof fn accepted_text_has_check(codec: Codec, text: [u8], bytes: [u8]) {
+  spec digits = codec.alphabet.digits_in(text)
+
+  require codec.error_in(text) is none
+  require codec.is_checked(digits, bytes)
+
+  claim codec.reads_as(text, bytes)
+
+  stop = codec.advanced(Progress {}, text)
+  prove text[..codec.alphabet.readable_size(text)] == text
+  prove codec.check.before_last(digits) == input_digits(codec.layout.value, bytes)
+  prove stop.held == codec.check.digits_for(stop.remainder)
 }
 
 internal proof fn same_input_same_symbols(codec: Codec, a: [u8], b: [u8], bytes: [u8]) {
@@ -48,10 +65,10 @@ internal proof fn order_is_kept(codec: Codec, a: [u8], b: [u8]) {
   input_has_width(layout, b)
   if a.less(b) {
     digits_keep_order(layout, a, b)
-    lines_keep_order(codec, input_digits(layout, a), input_digits(layout, b), 0)
+    lines_keep_order(codec, codec.digits_for(a), codec.digits_for(b), 0)
   } else if b.less(a) {
     digits_keep_order(layout, b, a)
-    lines_keep_order(codec, input_digits(layout, b), input_digits(layout, a), 0)
+    lines_keep_order(codec, codec.digits_for(b), codec.digits_for(a), 0)
   }
 }
 
@@ -81,4 +98,14 @@ proof fn lines_keep_order(codec: Codec, a: [Int], b: [Int], column: Int) {
 
 proof fn prefix_keeps_order(prefix: [u8], a: [u8], b: [u8]) {
   claim (prefix + a).less(prefix + b) == a.less(b)
+}
+
+proof fn same_digits_same_input(codec: Codec, a: [u8], b: [u8]) {
+  require codec.digits_for(a) == codec.digits_for(b)
+
+  claim a == b
+
+  prove codec.is_checked(codec.digits_for(a), a) and codec.is_checked(codec.digits_for(b), b)
+
+  inputs_differ(codec.layout.value, a, b)
 }

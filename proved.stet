@@ -1,7 +1,9 @@
 // The package's promises that take more than one call, proved of the calls that a user makes. This
 // file has no "pub module" line, so users can't import it.
 
-import ./anybase { Codec, DecodeError, order_is_kept, same_input_same_symbols }
+import ./anybase {
+  Codec, DecodeError, accepted_text_has_check, order_is_kept, same_input_same_symbols,
+}
 import ./core/format { input_join }
 
 // All bytes come back exactly, in any alphabet and with any options.
@@ -83,5 +85,6 @@ fn decode_in_chunks(codec: Codec, text: [u8], sizes: [Size]) -> List<u8>? fails 
   if not rest.is_empty() { return none }
   ending = decoder.finish()
   proof input_join(codec.format(), bytes, ending)
+  proof accepted_text_has_check(codec, text, bytes + ending)
   bytes + ending
 }

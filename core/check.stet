@@ -1,6 +1,8 @@
 // The check symbols that end a text. With a 1 in front, all of the text's digits are one number,
 // and the check makes it leave a remainder of 2 when it's divided by a prime.
 
+part check_lemmas
+
 import ./base { Base }
 import ./group { Digit }
 import ./layout { Radix }
@@ -43,13 +45,15 @@ pub fn Check.new(radix: Radix, symbols: Int?) -> Check fails CheckOutOfRange {
   }
 
   count = symbols else return Check { radix, symbols: 0, values: 1, prime: 2 }
-  largest = largest_check(radix)
-  proof if count > largest { power_grows_with_exponent(radix, largest + 1, count) }
-  if not (2 <= count <= largest) { fail CheckOutOfRange { symbols: count, largest } }
-  proof power_grows_with_exponent(radix, count, largest)
-  proof power_grows_with_exponent(radix, 2, count)
-  values = radix.pow(count)
-  Check { radix, symbols: count, values, prime: largest_prime_below(values) }
+  if count >= 2 and radix.checked_pow(count) is some(values) and values <= most_values {
+    proof power_grows_with_exponent(radix, 2, count)
+    proof power_grows_with_base(2, radix, count)
+    proof power_grows_with_exponent(2, 49, count)
+    return Check { radix, symbols: count, values, prime: largest_prime_below(values) }
+  }
+
+  proof power_grows_with_base(2, radix, count)
+  fail CheckOutOfRange { symbols: count, largest: largest_check(radix) }
 }
 
 fn largest_check(radix: Radix) -> Size {
@@ -74,7 +78,7 @@ pub fn Check.add(self, base: Base, remainder: Remainder, digits: [Digit]) -> Rem
 
   claim result == @remainder_after(remainder, digits)
 
-  if @symbols == 0 { return remainder }
+  if @symbols == 0 or digits.is_empty() { return remainder }
   proof remainder_carries_on(@radix, [remainder], digits, @prime)
   base.remainder(remainder % @prime, digits, @prime)
 }
@@ -109,7 +113,10 @@ pub spec fn is_largest_check(radix: Int, symbols: Int) -> Bool {
 pub spec fn Check.remainder_after(self, remainder: Int, digits: [Int]) -> Int {
   opaque
 
-  if @symbols == 0 { remainder } else { value(@radix, [remainder] + digits) % @prime }
+  claim if @symbols == 0 or digits.size == 0 { result == remainder }
+
+  if @symbols == 0 or digits.size == 0 { return remainder }
+  value(@radix, [remainder] + digits) % @prime
 }
 
 pub spec fn Check.digits_for(self, remainder: Int) -> [Int] {
@@ -124,3 +131,10 @@ pub spec fn Check.digits_for(self, remainder: Int) -> [Int] {
 pub spec fn Check.appended_to(self, remainder: Int, digits: [Int]) -> [Int] {
   digits + @digits_for(@remainder_after(remainder, digits))
 }
+
+// All but the last items of a list, which would be the check's if the text ended there.
+pub spec fn Check.before_last(self, items: [Int]) -> [Int] {
+  items[..max(items.size - @symbols, 0)]
+}
+
+pub spec fn Check.last_of(self, items: [Int]) -> [Int] { items[max(items.size - @symbols, 0)..] }
