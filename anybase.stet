@@ -21,8 +21,8 @@ import ./core/alphabet {
 }
 import ./core/base { Base, Shape }
 import ./core/check {
-  Check, Remainder, first_remainder, holding_joins, is_allowed_check, is_largest_check,
-  remainders_join,
+  Check, Remainder, check_is_the_smallest, is_slip, slip_is_seen, first_remainder, holding_joins,
+  is_allowed_check, is_largest_check, remainders_join,
 }
 import ./core/endings
 import ./core/format {

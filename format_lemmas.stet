@@ -109,3 +109,41 @@ proof fn same_digits_same_input(codec: Codec, a: [u8], b: [u8]) {
 
   inputs_differ(codec.layout.value, a, b)
 }
+
+// Two texts that are a slip apart can't both be real.
+internal proof fn slip_is_not_real(
+  codec: Codec,
+  a: [u8],
+  a_bytes: [u8],
+  b: [u8],
+  b_bytes: [u8],
+  at: Int,
+) {
+  require codec.check_symbols() > 0, codec.reads_as(a, a_bytes), codec.reads_as(b, b_bytes)
+
+  claim not is_slip(codec.without_separators(a), codec.without_separators(b), at)
+
+  alphabet = codec.alphabet.value
+  digits_are_symbols(alphabet, a)
+  digits_are_symbols(alphabet, b)
+  check_is_the_smallest(codec.check.value, input_digits(codec.layout.value, a_bytes))
+  check_is_the_smallest(codec.check.value, input_digits(codec.layout.value, b_bytes))
+  if is_slip(codec.without_separators(a), codec.without_separators(b), at) {
+    slip_is_in_digits(alphabet, alphabet.digits_in(a), alphabet.digits_in(b), at)
+    slip_is_seen(codec.check.value, alphabet.digits_in(a), alphabet.digits_in(b), at)
+  }
+}
+
+proof fn slip_is_in_digits(alphabet: Alphabet, a: [Int], b: [Int], at: Int) {
+  spec a_codes = a.map(digit => alphabet.code_for(digit))
+  spec b_codes = b.map(digit => alphabet.code_for(digit))
+
+  require are_digits(alphabet.symbols.size, a), are_digits(alphabet.symbols.size, b)
+  require is_slip(a_codes, b_codes, at)
+
+  claim is_slip(a, b, at)
+
+  prove every i in 0..a.size {
+    every j in 0..b.size { (a_codes[i] == b_codes[j]) == (a[i] == b[j]) }
+  }
+}

@@ -3,7 +3,9 @@
 
 import ./anybase {
   Codec, DecodeError, accepted_text_has_check, order_is_kept, same_input_same_symbols,
+  slip_is_not_real,
 }
+import ./core/check { is_slip }
 import ./core/format { input_join }
 
 // All bytes come back exactly, in any alphabet and with any options.
@@ -21,6 +23,19 @@ pub fn accepted_text_is_real(codec: Codec, text: [u8]) -> ProofOnly<Bool> {
   again = codec.encode(bytes)
   proof same_input_same_symbols(codec, text, again, bytes)
   proof_only(is_utf8(text) and codec.without_separators(text) == codec.without_separators(again))
+}
+
+// With a check, a text is refused if one symbol was replaced by another, or two different
+// neighbouring symbols were swapped, whatever separators it has.
+pub fn slip_is_refused(codec: Codec, bytes: [u8], typed: [u8], at: Size) -> ProofOnly<Bool> {
+  require codec.check_symbols() > 0
+
+  claim result
+
+  text = codec.encode(bytes)
+  other = codec.decode(typed) catch _ { return proof_only(true) }
+  proof slip_is_not_real(codec, text, bytes, typed, other, at)
+  proof_only(not is_slip(codec.without_separators(text), codec.without_separators(typed), at))
 }
 
 // With a sorted alphabet, inputs of equal length sort like their texts.

@@ -2,7 +2,7 @@ import ./anybase { Options }
 
 // The laws about streams say nothing of sizes that fall short, so these end with one that doesn't.
 test "the laws hold on real calls" (pairs: List<(u8, u8)>, cuts: List<u8>, junk: List<u8>) {
-  codec = Codec("z€é😀a", Options { sortable: true, line_width: 5 })
+  codec = Codec("z€é😀a", Options { sortable: true, line_width: 5, check_symbols: each(none, 3) })
   a = pairs.map(pair => pair.0)
   sizes = cuts.map(cut => Size(cut % 8)) + [Size(1 << 48)]
   expect bytes_come_back(codec, a) and texts_keep_order(codec, a, pairs.map(pair => pair.1))

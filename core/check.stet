@@ -6,8 +6,14 @@ part check_lemmas
 import ./base { Base }
 import ./group { Digit }
 import ./layout { Radix }
-import ./numerals { are_digits, multiples_are_dropped, numeral, remainder_carries_on, value }
-import ./primes { is_largest_prime_below, largest_prime_below }
+import ./numerals {
+  are_digits, multiples_are_dropped, numeral, numeral_has_value, remainder_carries_on, value,
+  value_is_bounded, value_of_join,
+}
+import ./primes {
+  is_largest_prime_below, is_prime, largest_prime_below, multiple_has_no_remainder,
+  prime_is_above_radix, product_is_not_multiple,
+}
 
 // The most values that a check may have. The time to find its prime grows with their square root.
 const most_values = 1 << 48
@@ -138,3 +144,19 @@ pub spec fn Check.before_last(self, items: [Int]) -> [Int] {
 }
 
 pub spec fn Check.last_of(self, items: [Int]) -> [Int] { items[max(items.size - @symbols, 0)..] }
+
+// With a 1 in front, the digits are a number that leaves a remainder of 2.
+pub spec fn Check.is_met_by(self, digits: [Int]) -> Bool {
+  value(@radix, [1] + digits) % @prime == 2
+}
+
+// The second row is the first with the item at this position replaced by another, or swapped with
+// the next one, which is different.
+pub spec fn is_slip(meant: [Int], typed: [Int], at: Int) -> Bool {
+  if not (0 <= at < meant.size and typed.size == meant.size) or typed[at] == meant[at] {
+    return false
+  }
+
+  typed == meant[..at] + [typed[at]] + meant[at + 1..]
+    or (at + 1 < meant.size and typed == meant[..at] + [meant[at + 1], meant[at]] + meant[at + 2..])
+}

@@ -83,3 +83,52 @@ proof fn small_factors_decide(number: Int, limit: Int) {
     }
   }
 }
+
+// Euclid's lemma: a prime that divides neither of two numbers doesn't divide their product.
+pub proof fn product_is_not_multiple(prime: Int, number: Int, small: Int) {
+  decreases small
+  require is_prime(prime), number % prime != 0, 1 <= small < prime
+
+  claim number * small % prime != 0
+
+  // If it did, it would also divide the product with what's left of the prime, which is smaller.
+  if small > 1 {
+    left = prime % small
+    product_is_not_multiple(prime, number, left)
+    if number * small % prime == 0 {
+      times = number * small / prime
+      prove number * left == (number - prime / small * times) * prime
+      multiple_has_no_remainder(number - prime / small * times, prime)
+    }
+  }
+}
+
+pub proof fn multiple_has_no_remainder(times: Int, by: Int) {
+  require by >= 1
+
+  claim times * by % by == 0
+}
+
+// There's a prime between any radix and its square. Five primes cover them all.
+pub proof fn prime_is_above_radix(prime: Int, limit: Int, radix: Int) {
+  require 2 <= radix <= 0x11_0000, radix * radix <= limit, is_largest_prime_below(prime, limit)
+
+  claim prime > radix
+
+  small_factors_decide(3, 2)
+  small_factors_decide(7, 3)
+  small_factors_decide(37, 7)
+  small_factors_decide(1061, 33)
+  small_factors_decide(1_114_117, 1056)
+  if radix < 3 {
+    prove prime >= 3
+  } else if radix < 7 {
+    prove prime >= 7
+  } else if radix < 37 {
+    prove prime >= 37
+  } else if radix < 1061 {
+    prove prime >= 1061
+  } else {
+    prove prime >= 1_114_117
+  }
+}

@@ -134,6 +134,36 @@ test "wrong symbols, separators and limits are reported before the check" {
   expect Codec(samples.decimal, Options { ..options, ignored: "9" }) fails :separator_is_symbol('9')
 }
 
+// Every slip of a code, which is each other symbol in each place, and each swap that changes it.
+fn slips(code: [Char], symbols: [Char]) -> List<Text> {
+  var texts = List<Text>()
+  for at in 0..code.size {
+    var typed = copy code
+    for symbol in symbols {
+      typed[at] = symbol
+      if typed != code { texts.push(Text.from_chars(typed)) }
+    }
+
+    typed = copy code
+    if at > 0 { typed.swap(at - 1, at) }
+    if typed != code { texts.push(Text.from_chars(typed)) }
+  }
+
+  texts
+}
+
+test "every wrong symbol and every swap is refused" {
+  symbols = samples.symbols(each(2, 3, 4, 10, 16, 33))
+  codec = checked(symbols, each(2, 3))
+  for size in [0, 1, 2, 7, 16] {
+    for bytes in [List.filled(size, u8(0)), samples.noise(size)] {
+      for typed in slips(codec.encode(bytes).char_list(), symbols.char_list()) {
+        expect codec.decode(typed) fails DecodeError { .. }
+      }
+    }
+  }
+}
+
 type Count = Int where 2 <= it <= 300
 type CheckSize = Int where 2 <= it <= 4
 type Width = Int where 1 <= it <= 12
