@@ -113,7 +113,6 @@ proof fn error_is_final(codec: Codec, start: Progress, piece: [u8], later: [u8])
     prove utf8_whole(unread, 0) == utf8_whole(piece[size..], 0)
     prove alphabet.readable_size(unread) == 0
     prove problem_with(unread) == problem_with(piece[size..])
-    prove codec.advanced(stop, []) == stop
   }
 }
 

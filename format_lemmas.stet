@@ -26,8 +26,6 @@ proof fn real_text_is_accepted(codec: Codec, text: [u8], bytes: [u8]) {
 
   claim codec.error_in(text) is none
 
-  digits = input_digits(codec.layout.value, bytes)
-  prove codec.check.before_last(codec.digits_for(bytes)) == digits
   ending_is_left(codec.layout.value, bytes)
 }
 
@@ -42,7 +40,6 @@ internal proof fn accepted_text_has_check(codec: Codec, text: [u8], bytes: [u8])
 
   stop = codec.advanced(Progress {}, text)
   prove text[..codec.alphabet.readable_size(text)] == text
-  prove codec.check.before_last(digits) == input_digits(codec.layout.value, bytes)
   prove stop.held == codec.check.digits_for(stop.remainder)
 }
 
@@ -61,6 +58,8 @@ internal proof fn order_is_kept(codec: Codec, a: [u8], b: [u8]) {
   claim codec.text_for(a).less(codec.text_for(b)) == a.less(b)
 
   layout = codec.layout.value
+
+  // The checks begin at the same place, so they come too late to change the order.
   input_has_width(layout, a)
   input_has_width(layout, b)
   if a.less(b) {
@@ -105,8 +104,6 @@ proof fn same_digits_same_input(codec: Codec, a: [u8], b: [u8]) {
 
   claim a == b
 
-  prove codec.is_checked(codec.digits_for(a), a) and codec.is_checked(codec.digits_for(b), b)
-
   inputs_differ(codec.layout.value, a, b)
 }
 
@@ -142,8 +139,4 @@ proof fn slip_is_in_digits(alphabet: Alphabet, a: [Int], b: [Int], at: Int) {
   require is_slip(a_codes, b_codes, at)
 
   claim is_slip(a, b, at)
-
-  prove every i in 0..a.size {
-    every j in 0..b.size { (a_codes[i] == b_codes[j]) == (a[i] == b[j]) }
-  }
 }

@@ -93,7 +93,6 @@ pub fn Base.remainder(self, high: Int, digits: [Digit], by: Int) -> Int {
   var remainder = high, done = 0
   while done < digits.size {
     decreases digits.size - done
-    invariant 0 <= done <= digits.size, 0 <= remainder < by
     invariant remainder == value(@radix, [high] + digits[..done]) % by
 
     group = @groups[min(digits.size - done, @groups.size) - 1]

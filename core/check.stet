@@ -7,12 +7,12 @@ import ./base { Base }
 import ./group { Digit }
 import ./layout { Radix }
 import ./numerals {
-  are_digits, multiples_are_dropped, numeral, numeral_has_value, remainder_carries_on, value,
-  value_is_bounded, value_of_join,
+  are_digits, numeral, numeral_has_value, remainder_carries_on, value, value_is_bounded,
+  value_of_join,
 }
 import ./primes {
-  is_largest_prime_below, is_prime, largest_prime_below, multiple_has_no_remainder,
-  prime_is_above_radix, product_is_not_multiple,
+  is_largest_prime_below, is_prime, largest_prime_below, prime_is_above_radix,
+  product_is_not_multiple,
 }
 
 // The most values that a check may have. The time to find its prime grows with their square root.

@@ -9,9 +9,7 @@ pub proof fn remainders_join(check: Check, remainder: Int, a: [Int], b: [Int]) {
   claim check.appended_to(remainder, a + b)
     == a + check.appended_to(check.remainder_after(remainder, a), b)
 
-  remainder_carries_on(check.radix, [remainder], a, check.prime)
   remainder_carries_on(check.radix, [remainder] + a, b, check.prime)
-  prove [remainder] + a + b == [remainder] + (a + b)
 }
 
 // Holding back the last items gives the same ones, whether they come together or in two parts.
@@ -62,9 +60,6 @@ proof fn gap_is_smallest(number: Int, other: Int, prime: Int) {
 
   claim 0 <= gap(number, prime) < prime, (number + gap(number, prime)) % prime == 2
   claim if (number + other) % prime == 2 { gap(number, prime) <= other }
-
-  multiples_are_dropped(number % prime + gap(number, prime), number / prime, prime)
-  multiples_are_dropped(number % prime + other, number / prime, prime)
 }
 
 proof fn check_is_added(check: Check, digits: [Int], last: [Int]) {
@@ -77,11 +72,8 @@ proof fn check_is_added(check: Check, digits: [Int], last: [Int]) {
   claim check.is_met_by(digits + last)
     == ((remainder * check.values + value(check.radix, last)) % check.prime == 2)
 
-  remainder_carries_on(check.radix, [1], digits, check.prime)
   remainder_carries_on(check.radix, [1] + digits, last, check.prime)
   value_of_join(check.radix, [remainder], last)
-  prove [1] + digits + last == [1] + (digits + last)
-  prove remainder == value(check.radix, [1] + digits) % check.prime
 }
 
 proof fn prime_is_large(check: Check) {
@@ -89,7 +81,6 @@ proof fn prime_is_large(check: Check) {
 
   claim check.prime > check.radix
 
-  power_grows_with_exponent(check.radix, 2, check.symbols)
   prime_is_above_radix(check.prime, check.values, check.radix)
 }
 
@@ -112,6 +103,8 @@ pub proof fn slip_is_seen(check: Check, meant: [Int], typed: [Int], at: Int) {
   after = meant[at + width..]
   prove value(radix, a) - value(radix, b) == if width == 1 { change } else { change * (radix - 1) }
   product_is_not_multiple(check.prime, change, radix - 1)
+
+  // The digits before the slip add the same to both numbers.
   value_of_join(radix, before, a)
   value_of_join(radix, before, b)
   difference_stays(radix, check.prime, before + a, before + b, after)
@@ -130,7 +123,6 @@ proof fn difference_stays(radix: Int, prime: Int, a: [Int], b: [Int], after: [In
     difference = value(radix, a + most) - value(radix, b + most)
     difference_stays(radix, prime, a, b, most)
     product_is_not_multiple(prime, difference, radix)
-    prove value(radix, a + after) - value(radix, b + after) == difference * radix
   }
 }
 
@@ -138,6 +130,4 @@ proof fn same_remainder(a: Int, b: Int, by: Int) {
   require by >= 1
 
   claim if a % by == b % by { (a - b) % by == 0 }
-
-  multiple_has_no_remainder(a / by - b / by, by)
 }

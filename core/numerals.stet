@@ -70,16 +70,8 @@ pub proof fn remainder_carries_on(radix: Int, high: [Int], low: [Int], by: Int) 
   claim value(radix, high + low) % by == value(radix, [value(radix, high) % by] + low) % by
 
   number = value(radix, high)
-  value_of_join(radix, high, low)
   value_of_join(radix, [number % by], low)
   value_is_bounded(radix, low)
-  multiples_are_dropped(value(radix, [number % by] + low), number / by * radix.power(low.size), by)
-}
-
-pub proof fn multiples_are_dropped(number: Int, times: Int, by: Int) {
-  require number >= 0, times >= 0, by >= 1
-
-  claim (number + times * by) % by == number % by
 }
 
 pub proof fn prefix_grows(radix: Int, digits: [Int], short: Int, long: Int) {

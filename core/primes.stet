@@ -8,7 +8,6 @@ pub fn largest_prime_below(limit: Int) -> Int {
   var candidate = limit - 1
   while has_factor(candidate) {
     decreases candidate
-    invariant 2 <= candidate < limit, every above in candidate + 1..limit { not is_prime(above) }
 
     candidate -= 1
   }
@@ -27,7 +26,7 @@ fn has_factor(number: Int) -> Bool {
   var factor = 5
   while factor * factor <= number {
     decreases number - factor
-    invariant 5 <= factor <= (1 << 24) + 6, factor % 6 == 5, has_no_factor_below(number, factor)
+    invariant has_no_factor_below(number, factor)  // Even those that weren't tried are ruled out.
 
     if number % factor == 0 or number % (factor + 2) == 0 { return true }
     proof others_are_not_factors(number, factor)
@@ -50,13 +49,13 @@ spec fn has_no_factor_below(number: Int, limit: Int) -> Bool {
   every factor in 2..limit { number % factor != 0 }
 }
 
-// Of six numbers in a row, the four that aren't tried are multiples of 2 or 3.
 proof fn others_are_not_factors(number: Int, factor: Int) {
   require number >= 2, factor >= 5, factor % 6 == 5, has_no_factor_below(number, factor)
   require number % factor != 0, number % (factor + 2) != 0
 
   claim has_no_factor_below(number, factor + 6)
 
+  // Of six numbers in a row, the four that aren't tried are multiples of 2 or 3.
   factor_of_factor(number, factor + 1, 2)
   factor_of_factor(number, factor + 3, 2)
   factor_of_factor(number, factor + 4, 3)
@@ -78,7 +77,6 @@ proof fn small_factors_decide(number: Int, limit: Int) {
   prove every factor in limit..number { number % factor != 0 } by {
     if number % factor == 0 {
       other = number / factor
-      prove 2 <= other < limit
       prove number % other == 0
     }
   }
@@ -103,7 +101,7 @@ pub proof fn product_is_not_multiple(prime: Int, number: Int, small: Int) {
   }
 }
 
-pub proof fn multiple_has_no_remainder(times: Int, by: Int) {
+proof fn multiple_has_no_remainder(times: Int, by: Int) {
   require by >= 1
 
   claim times * by % by == 0
@@ -115,20 +113,10 @@ pub proof fn prime_is_above_radix(prime: Int, limit: Int, radix: Int) {
 
   claim prime > radix
 
+  // Each of these is prime, and is below the square of the one before.
   small_factors_decide(3, 2)
   small_factors_decide(7, 3)
   small_factors_decide(37, 7)
   small_factors_decide(1061, 33)
   small_factors_decide(1_114_117, 1056)
-  if radix < 3 {
-    prove prime >= 3
-  } else if radix < 7 {
-    prove prime >= 7
-  } else if radix < 37 {
-    prove prime >= 37
-  } else if radix < 1061 {
-    prove prime >= 1061
-  } else {
-    prove prime >= 1_114_117
-  }
 }
