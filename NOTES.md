@@ -24,7 +24,7 @@ Rules 1 to 9 hold with a check and without one.
 - When two block sizes waste the same, the smaller is chosen.
 - Order is promised only for inputs of equal length.
 - A symbol is one Unicode code point, even where several are shown as one character. Case and accents are never folded.
-- A stream may be dropped without `finish`, so that a caller whose read or write fails can simply give up. Its ending is then lost.
+- A stream may be dropped without `finish`, so that a caller whose read or write fails can simply give up. Its ending is then lost, and its check is neither written nor judged.
 - Of several problems in a text, the first that can be seen while reading from the start is reported. A bad character inside a block is reported in place of that block.
 - With k check symbols, the last k symbols read so far never count as part of a block. So a bad block is reported ahead of a later bad character only if at least k symbols lie between them.
 - The check is judged last, so a bad character, block or ending is reported in its place. A wrong check is at the offset of its first symbol.

@@ -11,7 +11,8 @@ spec fn Reader.progress(self) -> Progress {
   }
 }
 
-// The pending digits can be neither converted nor refused until more is known.
+// The pending digits can be neither converted nor refused until more is known. No more
+// digits are held than the check has, and each has its offset.
 spec fn Reader.has_no_block(self) -> Bool {
   not starts_with_block(@codec.layout.value, @pending)
     and not is_impossible(@codec.layout.value, @pending)
