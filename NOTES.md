@@ -1,7 +1,7 @@
 # Notes
 
 ## Open questions about the spec
-None.
+- With `ignore_case`, what should happen if the alphabet has both forms of a letter, as base 64 does, or a separator is the other form of a symbol? The ticket doesn't say. One character would then have two meanings, and either choice would break rule 1, rule 11 or the promise that separators are skipped. So for now, such a codec is refused.
 
 ## Rules that must always hold
 1. I get back exactly the bytes that I put in, leading zeros included.
@@ -14,8 +14,9 @@ None.
 8. No text, however it's damaged, makes decoding panic or run forever.
 9. Whatever limit or number of check symbols I give, making a codec promptly gives me either a codec or an error that says why.
 10. With a check, a text is refused if one symbol was replaced by another, or two different neighbouring symbols were swapped. That holds in every alphabet, at any length, and anywhere in the text, the check included.
+11. With `ignore_case`, a symbol typed in its other case gives the same bytes, or the same problem at the same offset, as the symbol itself.
 
-Rules 1 to 9 hold with a check and without one.
+Rules 1 to 9 and 11 hold with a check and without one. With `ignore_case`, a letter's two forms are one symbol in rules 3 and 10.
 
 ## Other rules
 - The limit on a block's size is in bytes, and not in symbols.
@@ -23,7 +24,10 @@ Rules 1 to 9 hold with a check and without one.
 - Every size from 1 byte up to the limit is allowed as a block. Above 256 symbols, a block leaves room to mark endings, even where that costs a symbol.
 - When two block sizes waste the same, the smaller is chosen.
 - Order is promised only for inputs of equal length.
-- A symbol is one Unicode code point, even where several are shown as one character. Case and accents are never folded.
+- A symbol is one Unicode code point, even where several are shown as one character. Accents are never folded.
+- `ignore_case` is off by default. It pairs A to Z with a to z, and no other letters. It covers symbols alone, so a separator is skipped only as it was given, and an unknown letter is named as it was typed.
+- `ignore_case` changes no encoded text, block size, order or predicted length.
+- With `ignore_case`, a codec is refused if a symbol's other form is a symbol or a separator too. Any other error in the symbols or the separators is given instead.
 - A stream may be dropped without `finish`, so that a caller whose read or write fails can simply give up. Its ending is then lost, and its check is neither written nor judged.
 - Of several problems in a text, the first that can be seen while reading from the start is reported. A bad character inside a block is reported in place of that block.
 - With k check symbols, the last k symbols read so far never count as part of a block. So a bad block is reported ahead of a later bad character only if at least k symbols lie between them.
