@@ -62,6 +62,10 @@ pub data Options {
   // check. With r symbols in the alphabet, it has to be at least 2, and r to its power at most
   // 2^48.
   check_symbols: Positive? = none,
+
+  // Makes decoding take a symbol from A to Z or a to z in either case. The other form of such a
+  // symbol then can't be a symbol or a separator. Encoding is the same either way.
+  ignore_case: Bool = false,
 }
 
 // A codec never changes, and is cheap to copy.
@@ -129,7 +133,7 @@ pub fn Codec.new(symbols: Str, options: Options = Options {}) -> Codec
   var chars = symbols.char_list()
   if options.sortable { chars.sort() }
   proof usable_in_any_order(chars, given, skipped)
-  chosen = Alphabet(chars, separators.char_list())
+  chosen = Alphabet(chars, separators.char_list(), options.ignore_case)
   proof if lines is some(breaks) { separators_are_skipped(chosen, breaks.separator) }
 
   Codec {

@@ -6,7 +6,12 @@ import ./group { Digit }
 import ./layout { Radix }
 import ./numerals { are_digits }
 
-pub type AlphabetError = too_few_symbols | repeated_symbol(Char) | separator_is_symbol(Char)
+pub type AlphabetError =
+  | too_few_symbols
+  | repeated_symbol(Char)
+  | separator_is_symbol(Char)
+  | symbol_in_both_cases(Char)     // Case is to be ignored, but it tells two symbols apart.
+  | separator_is_other_case(Char)  // Case is to be ignored, but it tells this from a symbol.
 
 AlphabetError is Shown {
   fn text(self) -> Text {
@@ -14,6 +19,10 @@ AlphabetError is Shown {
       :too_few_symbols => "an alphabet needs at least two symbols"
       :repeated_symbol(symbol) => "the alphabet has {describe(symbol)} more than once"
       :separator_is_symbol(char) => "{describe(char)} can't be both a symbol and a separator"
+      :symbol_in_both_cases(symbol) =>
+        "case can't be ignored: the alphabet has {describe(symbol)} in both cases"
+      :separator_is_other_case(char) =>
+        "case can't be ignored: the separator {describe(char)} is a symbol in its other case"
     }
   }
 }
@@ -44,7 +53,8 @@ pub type Alphabet {
   claim are_meanings(@symbols, @separators, @meanings, @byte_meanings)
   claim if @ascii_symbols is some(ascii) { is_ascii_copy(@symbols, ascii) }
 
-pub fn Alphabet.new(take symbols: List<Char>, separators: [Char]) -> Alphabet fails AlphabetError {
+pub fn Alphabet.new(take symbols: List<Char>, separators: [Char], ignore_case: Bool) -> Alphabet
+    fails AlphabetError {
   claim succeeds == is_usable(symbols, separators)
   claim if succeeds {
     result.symbols == symbols and result.separators == separators
@@ -76,6 +86,7 @@ pub fn Alphabet.new(take symbols: List<Char>, separators: [Char]) -> Alphabet fa
     if meanings.get_or_insert(char, separator) != separator { fail :separator_is_symbol(char) }
   }
 
+  if ignore_case { add_other_cases(symbols, edit meanings) }
   prove every char: Char {
     (meanings.get(char) else unknown) == meaning_of(symbols, separators, Int(char))
   }
@@ -87,6 +98,25 @@ pub fn Alphabet.new(take symbols: List<Char>, separators: [Char]) -> Alphabet fa
     separators: proof_only(separators),
     meanings,
   }
+}
+
+// Gives each letter's other form the same digit. If that form already means something, a text
+// could be read in two ways, and some bytes wouldn't come back.
+fn add_other_cases(symbols: [Char], edit meanings: Map<Char, Meaning>) fails AlphabetError {
+  require symbols.size <= 0x11_0000
+
+  for digit, symbol in symbols {
+    other = other_case(symbol)
+    if other == symbol { continue }
+    if meanings.get(other) == separator { fail :separator_is_other_case(other) }
+    if meanings.has(other) { fail :symbol_in_both_cases(symbol) }
+    meanings[other] = Digit(digit)
+  }
+}
+
+// Only A to Z and a to z have another form. Any other character is returned as it is.
+fn other_case(char: Char) -> Char {
+  if char is 'a'..='z' { char.upper_ascii() } else { char.lower_ascii() }
 }
 
 fn by_byte(meanings: Map<Char, Meaning>) -> [Meaning; 256] {
