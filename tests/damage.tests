@@ -2,7 +2,7 @@
 
 import anybase { Codec, Options, Positive }
 import random { Rng }
-import ./model { Model, Outcome }
+import ./model { Model, Outcome, other_form }
 import ./samples { decode_chunks }
 
 // Characters that no generated alphabet has.
@@ -30,6 +30,16 @@ fn Setup.new(count: Size, limit: Size, edit rng: Rng, check_symbols: Positive? =
   skipped = pick([0, 0, 90, 2010, 63_450], edit rng)
   var symbols = List.filled_by(count, i => samples.symbol(skipped + i))
   rng.shuffle(edit symbols)
+  Setup.of(symbols, limit, edit rng, check_symbols)
+}
+
+fn Setup.of(
+  symbols: [Char],
+  limit: Size,
+  edit rng: Rng,
+  check_symbols: Positive?,
+  ignore_case: Bool = false,
+) -> Setup {
   line_width: Positive? = if rng.below(2) == 0 { none } else { 1 + rng.below(12) }
   options = Options {
     max_block_bytes: limit,
@@ -37,11 +47,12 @@ fn Setup.new(count: Size, limit: Size, edit rng: Rng, check_symbols: Positive? =
     line_break,
     ignored: pick(["", ignored], edit rng),
     check_symbols,
+    ignore_case,
   }
 
   Setup {
     codec: Codec(Text.from_chars(symbols), options),
-    model: Model(Text.from_chars(symbols), limit, check_symbols else 0),
+    model: Model(Text.from_chars(symbols), limit, check_symbols else 0, ignore_case),
     line_width,
     separators: options.ignored + if line_width is none { "" } else { line_break },
   }
@@ -103,7 +114,26 @@ fn Setup.check(self, size: Size, edit rng: Rng) -> Outcome {
   expect decode_chunks(@codec, [damaged]) == outcome
   expect decode_chunks(@codec, cut(damaged, edit rng)) == outcome
   expect decode_chunks(@codec, damaged.map(byte => [byte])) == outcome
+  if @model.ignore_case {
+    expect decode_chunks(@codec, cut(@retyped(text, edit rng), edit rng)) == :bytes(bytes)
+    retyped = @retyped(damaged, edit rng)
+    expect @model.decode(retyped, @separators) == outcome
+    expect decode_chunks(@codec, [retyped]) == outcome
+    expect decode_chunks(@codec, cut(retyped, edit rng)) == outcome
+  }
+
   outcome
+}
+
+// Puts about half of the symbols that are letters in their other case.
+fn Setup.retyped(self, text: [u8], edit rng: Rng) -> List<u8> {
+  var typed = copy text
+  for edit byte in typed {
+    other = other_form(Char(byte)) else continue
+    if @model.digits.has(Char(byte)) and rng.below(2) == 0 { byte = u8(Int(other)) }
+  }
+
+  typed
 }
 
 fn Setup.check_short_inputs(self, count: Size, edit rng: Rng) -> List<Outcome> {
@@ -191,4 +221,38 @@ test "with a check, the damage leads to every problem" {
   expect problems.has(:not_utf8) and problems.any(problem => problem is :unknown_symbol(_))
   expect problems.has(:impossible_block) and problems.has(:impossible_length)
   expect problems.has(:wrong_check)
+}
+
+// The alphabet has some of the letters, each in either form, among characters that have no other.
+fn Setup.ignoring_case(limit: Size, edit rng: Rng) -> Setup {
+  var symbols = pick(["", "0123456789@[`\{", "019éÉß\u{17f}\u{212a}"], edit rng).char_list()
+  for capital in samples.base32[..26].chars {
+    symbols.push(pick([capital, capital.lower_ascii()], edit rng))
+  }
+
+  rng.shuffle(edit symbols)
+  symbols.truncate(pick([16, 32, 2 + rng.below(symbols.size - 1)], edit rng))
+  check_symbols: Positive? = if rng.below(2) == 0 { none } else { 2 + rng.below(3) }
+  Setup.of(symbols, limit, edit rng, check_symbols, ignore_case: true)
+}
+
+test "with case ignored, any text and its damage match the model" (limit: Limit, seed: u64) {
+  var rng = random.new(seed)
+  _ = Setup.ignoring_case(limit, edit rng).check_short_inputs(5, edit rng)
+}
+
+test "so do texts of several pieces in mixed case" {
+  set_time_limit(120s)
+  var rng = random.new(1)
+  for _ in 0..6 { _ = Setup.ignoring_case(8, edit rng).check(4000, edit rng) }
+}
+
+test "with case ignored, every character up to U+017F is read as the model reads it" (seed: u64) {
+  var rng = random.new(seed)
+  setup = Setup.ignoring_case(1, edit rng)
+  rest = Text.from_chars(setup.codec.encode([0]).char_list()[1..])
+  for code in 0..0x180 {
+    text = "{Char.of(u32(code)) else panic("it's a character")}{rest}".into_bytes()
+    expect decode_chunks(setup.codec, [text]) == setup.model.decode(text, setup.separators)
+  }
 }

@@ -10,6 +10,7 @@ pub data Model {
   block: Int,
   check: Int,
   prime: Int,
+  ignore_case: Bool,
 }
 
 pub type Outcome = bytes(List<u8>) | error(DecodeError)
@@ -23,7 +24,7 @@ fn inputs(from: Int, to: Int) -> Nat {
   total
 }
 
-pub fn Model.new(symbols: Str, limit: Int, check: Int = 0) -> Model {
+pub fn Model.new(symbols: Str, limit: Int, check: Int = 0, ignore_case: Bool = false) -> Model {
   radix = symbols.char_count()
   var widths: List<Int> = [0]
   for length in 1..=limit {
@@ -50,6 +51,7 @@ pub fn Model.new(symbols: Str, limit: Int, check: Int = 0) -> Model {
     block,
     check,
     prime,
+    ignore_case,
   }
 }
 
@@ -94,8 +96,7 @@ pub fn Model.decode(self, text: [u8], separators: Str) -> Outcome {
   while at < text.size {
     (char, size) = text.decode_char(at) else return refusal(at, :not_utf8)
     if not separators.char_list().has(char) {
-      if not @digits.has(char) { return refusal(at, :unknown_symbol(char)) }
-      seen.push(char)
+      seen.push(@symbol_typed_as(char) else return refusal(at, :unknown_symbol(char)))
       offsets.push(at)
     }
 
@@ -130,6 +131,20 @@ pub fn Model.decode(self, text: [u8], separators: Str) -> Outcome {
   }
 
   :bytes(bytes)
+}
+
+const capitals = "ABCDEFGHIJKLMNOPQRSTUVWXYZ"
+const smalls = "abcdefghijklmnopqrstuvwxyz"
+
+// The other form of a letter that has one.
+pub fn other_form(char: Char) -> Char? {
+  (smalls + capitals).char_list()[try (capitals + smalls).char_list().find(char)]
+}
+
+fn Model.symbol_typed_as(self, char: Char) -> Char? {
+  if @digits.has(char) { return char }
+  other = try other_form(char)
+  if @ignore_case and @digits.has(other) { other } else { none }
 }
 
 fn refusal(offset: Int, problem: Problem) -> Outcome { :error(DecodeError { offset, problem }) }
