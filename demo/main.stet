@@ -11,6 +11,7 @@ data Arguments {
   wrap: Positive?,      // symbols on each line
   check: Positive?,     // check symbols at the end of the text
   sortable: Bool,       // make the text sort like the bytes
+  ignore_case: Bool,    // decode A to Z and a to z in either case
   symbols: Text,        // the alphabet
 }
 
@@ -35,6 +36,7 @@ fn main() -> u8 {
     line_width: arguments.wrap,
     sortable: arguments.sortable,
     check_symbols: arguments.check,
+    ignore_case: arguments.ignore_case,
     ignored: "\r\n",
   }
 

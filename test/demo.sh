@@ -61,3 +61,24 @@ printf hello | timeout 10 "$demo" --check 9223372036854775807 0123456789 > "$wor
 test "$status" = 1
 test ! -s "$work/text"
 grep -q "check symbols can't be 9223372036854775807: this alphabet allows from 2 to 14\b" "$work/error"
+
+# A code in the other case is read only if that's asked for.
+crockford=0123456789ABCDEFGHJKMNPQRSTVWXYZ
+printf d1jprv3fh1 | "$demo" --decode --ignore-case --check 2 $crockford > "$work/text"
+printf hello | cmp - "$work/text"
+status=0
+printf d1jprv3fh1 | "$demo" --decode --check 2 $crockford > /dev/null 2> "$work/error" || status=$?
+test "$status" = 1
+grep -qF "'d' (U+0064) at byte 0 isn't in the alphabet" "$work/error"
+
+# The option changes no encoded text, and a long stream may mix the cases.
+"$demo" --check 4 --wrap 76 $crockford < "$work/input" > "$work/text"
+"$demo" --ignore-case --check 4 --wrap 76 $crockford < "$work/input" | cmp - "$work/text"
+tr A-M a-m < "$work/text" | "$demo" --decode --ignore-case --check 4 $crockford | cmp - "$work/input"
+
+# An alphabet that has a letter in both cases is refused before anything is written.
+status=0
+printf hello | "$demo" --ignore-case 01aA > "$work/text" 2> "$work/error" || status=$?
+test "$status" = 1
+test ! -s "$work/text"
+grep -qF "case can't be ignored: the alphabet has 'a' (U+0061) in both cases" "$work/error"
