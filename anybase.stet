@@ -87,14 +87,14 @@ pub fn Codec.new(symbols: Str, options: Options = Options {}) -> Codec
     fails AlphabetError | LimitTooLarge | CheckOutOfRange {
   spec given = symbols.char_list()
   spec skipped = options.separators().char_list()
-  spec has_blocks =
-    is_usable(given, skipped) and is_allowed_limit(given.size, options.max_block_bytes)
+  spec has_blocks = is_usable(given, skipped, options.ignore_case)
+    and is_allowed_limit(given.size, options.max_block_bytes)
 
   claim terminates
   claim succeeds == (has_blocks and is_allowed_check(given.size, options.check_symbols))
 
   // Wrong symbols or separators are reported whatever the limit is, and both come before the check.
-  claim (fails AlphabetError) == not is_usable(given, skipped)
+  claim (fails AlphabetError) == not is_usable(given, skipped, options.ignore_case)
   claim (fails CheckOutOfRange)
     == (has_blocks and not is_allowed_check(given.size, options.check_symbols))
   claim if fails LimitTooLarge(error) {
@@ -110,6 +110,7 @@ pub fn Codec.new(symbols: Str, options: Options = Options {}) -> Codec
   claim if succeeds {
     result.alphabet.symbols == (if options.sortable { given.sorted() } else { given })
       and result.alphabet.separators == skipped
+      and result.alphabet.ignores_case == options.ignore_case
       and (not options.sortable or result.keeps_order())
   }
 
@@ -132,7 +133,7 @@ pub fn Codec.new(symbols: Str, options: Options = Options {}) -> Codec
   separators = options.separators()
   var chars = symbols.char_list()
   if options.sortable { chars.sort() }
-  proof usable_in_any_order(chars, given, skipped)
+  proof usable_in_any_order(chars, given, skipped, options.ignore_case)
   chosen = Alphabet(chars, separators.char_list(), options.ignore_case)
   proof if lines is some(breaks) { separators_are_skipped(chosen, breaks.separator) }
 

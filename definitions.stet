@@ -13,9 +13,12 @@ pub spec fn Codec.reads_as(self, text: [u8], bytes: [u8]) -> Bool {
   @alphabet.is_readable(text) and @alphabet.digits_in(text) == @digits_for(bytes)
 }
 
-// The codes of the characters that decoding doesn't skip.
+// The codes of the characters that decoding doesn't skip. If it ignores case, a to z count as A to
+// Z.
 pub spec fn Codec.without_separators(self, text: [u8]) -> [Int] {
-  utf8_chars(text).filter(code => not @alphabet.is_separator(code))
+  utf8_chars(text)
+    .filter(code => not @alphabet.is_separator(code))
+    .map(code => @alphabet.folded(code))
 }
 
 // What's first wrong with a text, or none if nothing is.

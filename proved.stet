@@ -15,7 +15,8 @@ pub fn bytes_come_back(codec: Codec, bytes: [u8]) -> Bool {
   codec.decode(codec.encode(bytes)) == bytes
 }
 
-// A text is accepted only if it's what `encode` gives, apart from its separators.
+// A text is accepted only if it's what `encode` gives, apart from its separators and any case
+// that's ignored.
 pub fn accepted_text_is_real(codec: Codec, text: [u8]) -> ProofOnly<Bool> {
   claim result
 

@@ -43,21 +43,24 @@ const unknown: Meaning = 1 << 31
 pub type Alphabet {
   pub readonly symbols: List<Char>,
   pub readonly separators: ProofOnly<List<Char>>,
+  pub readonly ignores_case: ProofOnly<Bool>,
   meanings: Map<Char, Meaning>,
 
-  // These repeat the ASCII part of the two above, for speed.
+  // These repeat the ASCII part of `symbols` and `meanings`, for speed.
   ascii_symbols: [Ascii; 128]?,  // none unless all of them are ASCII
   byte_meanings: [Meaning; 256],
 } where 2 <= symbols.size <= 0x11_0000
-  claim is_usable(@symbols, @separators)
-  claim are_meanings(@symbols, @separators, @meanings, @byte_meanings)
+  claim is_usable(@symbols, @separators, @ignores_case)
+  claim are_meanings(@symbols, @separators, @ignores_case, @meanings, @byte_meanings)
   claim if @ascii_symbols is some(ascii) { is_ascii_copy(@symbols, ascii) }
 
 pub fn Alphabet.new(take symbols: List<Char>, separators: [Char], ignore_case: Bool) -> Alphabet
     fails AlphabetError {
-  claim succeeds == is_usable(symbols, separators)
+  claim succeeds == is_usable(symbols, separators, ignore_case)
   claim if succeeds {
-    result.symbols == symbols and result.separators == separators
+    result.symbols == symbols
+      and result.separators == separators
+      and result.ignores_case == ignore_case
   }
 
   claim never panics
@@ -88,7 +91,7 @@ pub fn Alphabet.new(take symbols: List<Char>, separators: [Char], ignore_case: B
 
   if ignore_case { add_other_cases(symbols, edit meanings) }
   prove every char: Char {
-    (meanings.get(char) else unknown) == meaning_of(symbols, separators, Int(char))
+    (meanings.get(char) else unknown) == meaning_of(symbols, separators, ignore_case, Int(char))
   }
 
   Alphabet {
@@ -96,6 +99,7 @@ pub fn Alphabet.new(take symbols: List<Char>, separators: [Char], ignore_case: B
     byte_meanings: by_byte(meanings),
     symbols,
     separators: proof_only(separators),
+    ignores_case: proof_only(ignore_case),
     meanings,
   }
 }
@@ -103,9 +107,32 @@ pub fn Alphabet.new(take symbols: List<Char>, separators: [Char], ignore_case: B
 // Gives each letter's other form the same digit. If that form already means something, a text
 // could be read in two ways, and some bytes wouldn't come back.
 fn add_other_cases(symbols: [Char], edit meanings: Map<Char, Meaning>) fails AlphabetError {
-  require symbols.size <= 0x11_0000
+  proved require symbols.size <= 0x11_0000,
+    every i in 0..symbols.size { meanings.get(symbols[i]) == i }
+
+  spec given = old meanings
+
+  claim succeeds == every symbol in symbols {
+    other_case(symbol) == symbol or not given.has(other_case(symbol))
+  }
+
+  claim if succeeds {
+    every char: Char {
+      meanings.get(char)
+        == given.get(if symbols.has(other_case(char)) { other_case(char) } else { char })
+    }
+  }
 
   for digit, symbol in symbols {
+    invariant every done in symbols[..digit] {
+      other_case(done) == done or not given.has(other_case(done))
+    }
+
+    invariant every char: Char {
+      meanings.get(char)
+        == given.get(if symbols[..digit].has(other_case(char)) { other_case(char) } else { char })
+    }
+
     other = other_case(symbol)
     if other == symbol { continue }
     if meanings.get(other) == separator { fail :separator_is_other_case(other) }
@@ -116,6 +143,8 @@ fn add_other_cases(symbols: [Char], edit meanings: Map<Char, Meaning>) fails Alp
 
 // Only A to Z and a to z have another form. Any other character is returned as it is.
 fn other_case(char: Char) -> Char {
+  claim Int(result) == other_code(Int(char))
+
   if char is 'a'..='z' { char.upper_ascii() } else { char.lower_ascii() }
 }
 
@@ -269,7 +298,7 @@ inline fn Alphabet.scan_ascii_symbols(self, text: [u8], edit digits: [Digit]) ->
 }
 
 fn Alphabet.meaning(self, char: Char) -> Meaning {
-  claim result == meaning_of(@symbols, @separators, Int(char))
+  claim result == meaning_of(@symbols, @separators, @ignores_case, Int(char))
 
   if Int(char) < 128 { @byte_meanings[Int(char)] } else { @meanings.get(char) else unknown }
 }
@@ -328,8 +357,24 @@ inline fn Alphabet.has_symbol_at(self, text: [u8], at: Size) -> Bool {
 
 // The rest of this file is only for the claims.
 
-pub spec fn is_usable(symbols: [Char], separators: [Char]) -> Bool {
-  symbols.size >= 2 and are_distinct(symbols) and every char in separators { not symbols.has(char) }
+pub spec fn is_usable(symbols: [Char], separators: [Char], ignore_case: Bool) -> Bool {
+  symbols.size >= 2
+    and are_distinct(symbols)
+    and (every char in separators { not symbols.has(char) })
+    and (not ignore_case
+      or (lacks_other_cases(symbols, symbols) and lacks_other_cases(separators, symbols)))
+}
+
+// None of the characters is the other form of a symbol.
+spec fn lacks_other_cases(chars: [Char], symbols: [Char]) -> Bool {
+  every char in chars {
+    every symbol in symbols { char == symbol or Int(char) != other_code(Int(symbol)) }
+  }
+}
+
+// The code of a letter's other form, or else the same code.
+pub spec fn other_code(code: Int) -> Int {
+  if 'A' <= code <= 'Z' { code + 32 } else if 'a' <= code <= 'z' { code - 32 } else { code }
 }
 
 spec fn are_distinct(symbols: [Char]) -> Bool {
@@ -338,29 +383,32 @@ spec fn are_distinct(symbols: [Char]) -> Bool {
   }
 }
 
-spec fn meaning_of(symbols: [Char], separators: [Char], code: Int) -> Int {
+spec fn meaning_of(symbols: [Char], separators: [Char], ignore_case: Bool, code: Int) -> Int {
   opaque
 
   claim 0 <= result < symbols.size or result == separator or result == unknown
 
   if symbols.find_where(symbol => Int(symbol) == code) is some(digit) { return digit }
-  if separators.any(char => Int(char) == code) { separator } else { unknown }
+  if separators.any(char => Int(char) == code) { return separator }
+  if not ignore_case { return unknown }
+  symbols.find_where(symbol => Int(symbol) == other_code(code)) else unknown
 }
 
 spec fn are_meanings(
   symbols: [Char],
   separators: [Char],
+  ignore_case: Bool,
   meanings: Map<Char, Meaning>,
   byte_meanings: [Meaning; 256],
 ) -> Bool {
   opaque
 
   (every char: Char {
-    (meanings.get(char) else unknown) == meaning_of(symbols, separators, Int(char))
+    (meanings.get(char) else unknown) == meaning_of(symbols, separators, ignore_case, Int(char))
   })
     and every byte: u8 {
       byte_meanings[byte]
-        == if byte < 128 { meaning_of(symbols, separators, byte) } else { unknown }
+        == if byte < 128 { meaning_of(symbols, separators, ignore_case, byte) } else { unknown }
     }
 }
 
@@ -380,7 +428,7 @@ pub spec fn Alphabet.spelled(self, digits: [Int]) -> [u8] {
 // What the text's first character means. It's unknown if there's none, or if it isn't UTF-8.
 pub spec fn Alphabet.first_meaning(self, text: [u8]) -> Int {
   if text.size == 0 or not utf8_whole(text, 0) { return unknown }
-  meaning_of(@symbols, @separators, utf8_point(text, 0))
+  meaning_of(@symbols, @separators, @ignores_case, utf8_point(text, 0))
 }
 
 // The number of bytes before the first thing that's neither a symbol nor a separator.
@@ -408,6 +456,11 @@ pub spec fn Alphabet.has_sizes(self, least: Int, most: Int) -> Bool {
 
 pub spec fn Alphabet.is_separator(self, code: Int) -> Bool {
   @separators.any(char => Int(char) == code)
+}
+
+// A code that's the same for both forms of a letter if case is ignored, and otherwise is unchanged.
+pub spec fn Alphabet.folded(self, code: Int) -> Int {
+  if @ignores_case { min(code, other_code(code)) } else { code }
 }
 
 // Decoding passes over all of this text.

@@ -8,10 +8,10 @@ proof fn few_are_distinct(symbols: [Char], codes: Int) {
   pigeonhole_in_range(symbols, symbol => Int(symbol), 0, codes)
 }
 
-pub proof fn usable_in_any_order(a: [Char], b: [Char], separators: [Char]) {
+pub proof fn usable_in_any_order(a: [Char], b: [Char], separators: [Char], ignore_case: Bool) {
   require is_permutation(a, b)
 
-  claim is_usable(a, separators) == is_usable(b, separators)
+  claim is_usable(a, separators, ignore_case) == is_usable(b, separators, ignore_case)
 }
 
 proof fn ascii_is_spelled(alphabet: Alphabet, digits: [Int], text: [u8]) {
@@ -171,13 +171,16 @@ pub proof fn separators_are_skipped(alphabet: Alphabet, text: [u8]) {
   }
 }
 
-// Apart from its separators, a readable text is the symbols of its digits.
+// Apart from its separators and any case that's ignored, a readable text is the symbols of its
+// digits.
 pub proof fn digits_are_symbols(alphabet: Alphabet, text: [u8]) {
   decreases text.size
   require alphabet.is_readable(text)
 
   claim is_utf8(text)
-  claim utf8_chars(text).filter(code => not alphabet.is_separator(code))
+  claim utf8_chars(text)
+      .filter(code => not alphabet.is_separator(code))
+      .map(code => alphabet.folded(code))
     == alphabet.digits_in(text).map(digit => alphabet.code_for(digit))
 
   if text.size > 0 {
@@ -189,12 +192,12 @@ pub proof fn digits_are_symbols(alphabet: Alphabet, text: [u8]) {
     digits_join(alphabet, text[..width], text[width..], 0)
     utf8_join(text[..width], text[width..])
     prove alphabet.is_separator(code) == (meaning == separator)
-    prove meaning == separator or alphabet.code_for(meaning) == code
+    prove meaning == separator or alphabet.code_for(meaning) == alphabet.folded(code)
   }
 }
 
 pub spec fn Alphabet.code_for(self, digit: Int) -> Int {
-  if 0 <= digit < @symbols.size { Int(@symbols[digit]) } else { 0 }
+  if 0 <= digit < @symbols.size { @folded(Int(@symbols[digit])) } else { 0 }
 }
 
 // UTF-8 sorts as its codes do, whatever comes after the characters.
