@@ -17,7 +17,8 @@ part lengths_lemmas
 
 import ./core/alphabet {
   Alphabet, digits_are_symbols, digits_join, is_usable, places_shift, readable_join,
-  readable_prefix, separators_are_skipped, symbol_is_read, symbols_keep_order, usable_in_any_order,
+  readable_prefix, retyped_is_read_alike, retyped_starts_alike, separators_are_skipped,
+  symbol_is_read, symbols_keep_order, usable_in_any_order,
 }
 import ./core/base { Base, Shape }
 import ./core/check {

@@ -21,6 +21,11 @@ pub spec fn Codec.without_separators(self, text: [u8]) -> [Int] {
     .map(code => @alphabet.folded(code))
 }
 
+// The codec ignores case, and the texts differ only in the case of some symbols.
+pub spec fn Codec.differ_in_case(self, a: [u8], b: [u8]) -> Bool {
+  @alphabet.ignores_case and @alphabet.is_retyped(a, b)
+}
+
 // What's first wrong with a text, or none if nothing is.
 pub spec fn Codec.error_in(self, text: [u8]) -> Refusal? { @first_error(Progress {}, text) }
 

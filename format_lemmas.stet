@@ -52,6 +52,24 @@ internal proof fn same_input_same_symbols(codec: Codec, a: [u8], b: [u8], bytes:
   digits_are_symbols(codec.alphabet.value, b)
 }
 
+internal proof fn case_changes_nothing(codec: Codec, a: [u8], b: [u8]) {
+  require codec.differ_in_case(a, b)
+
+  claim codec.error_in(a) == codec.error_in(b)
+  claim every bytes: List<u8> { codec.reads_as(a, bytes) == codec.reads_as(b, bytes) }
+
+  alphabet = codec.alphabet.value
+  size = alphabet.readable_size(a)
+  retyped_is_read_alike(alphabet, a, b, 0)
+  retyped_is_read_alike(alphabet, a[..size], b[..size], 0)
+  prove codec.advanced(Progress {}, a[..size]) == codec.advanced(Progress {}, b[..size])
+  if size < a.size {
+    readable_prefix(alphabet, a)
+    retyped_starts_alike(alphabet, a[size..], b[size..])
+    prove problem_with(a[size..]) == problem_with(b[size..])
+  }
+}
+
 internal proof fn order_is_kept(codec: Codec, a: [u8], b: [u8]) {
   require codec.keeps_order(), a.size == b.size
 

@@ -2,8 +2,8 @@
 // file has no "pub module" line, so users can't import it.
 
 import ./anybase {
-  Codec, DecodeError, accepted_text_has_check, order_is_kept, same_input_same_symbols,
-  slip_is_not_real,
+  Codec, DecodeError, accepted_text_has_check, case_changes_nothing, order_is_kept,
+  same_input_same_symbols, slip_is_not_real,
 }
 import ./core/check { is_slip }
 import ./core/format { input_join }
@@ -37,6 +37,19 @@ pub fn slip_is_refused(codec: Codec, bytes: [u8], typed: [u8], at: Size) -> Proo
   other = codec.decode(typed) catch _ { return proof_only(true) }
   proof slip_is_not_real(codec, text, bytes, typed, other, at)
   proof_only(not is_slip(codec.without_separators(text), codec.without_separators(typed), at))
+}
+
+// If case is ignored, symbols in their other case give the same bytes, or the same error.
+pub fn case_is_ignored(codec: Codec, text: [u8], typed: [u8]) -> Bool {
+  claim if codec.differ_in_case(text, typed) { succeeds and result }
+
+  proof if codec.differ_in_case(text, typed) { case_changes_nothing(codec, text, typed) }
+  bytes = codec.decode(text) catch error {
+    _ = codec.decode(typed) catch typed_error { return typed_error == error }
+    return false
+  }
+
+  codec.decode(typed) == bytes
 }
 
 // With a sorted alphabet, inputs of equal length sort like their texts.

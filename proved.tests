@@ -10,3 +10,10 @@ test "the laws hold on real calls" (pairs: List<(u8, u8)>, cuts: List<u8>, junk:
   expect decode_in_chunks(codec, codec.encode(a), sizes) == a
   expect chunks_decode_alike(codec, concat([codec.encode(a), junk]), sizes)
 }
+
+test "the law about case holds on real calls" (bytes: List<u8>, junk: List<u8>) {
+  codec = Codec("0AbCé", Options { ignore_case: true, check_symbols: each(none, 3) })
+  text = codec.encode(bytes)
+  expect case_is_ignored(codec, text, text.lower_ascii())
+  expect case_is_ignored(codec, concat([text, junk]), concat([text.upper_ascii(), junk]))
+}

@@ -463,6 +463,15 @@ pub spec fn Alphabet.folded(self, code: Int) -> Int {
   if @ignores_case { min(code, other_code(code)) } else { code }
 }
 
+// The texts are the same, except that some symbols may be in the other case in either of them.
+pub spec fn Alphabet.is_retyped(self, a: [u8], b: [u8]) -> Bool {
+  a.size == b.size and every i in 0..a.size {
+    a[i] == b[i]
+      or (b[i] == other_code(a[i])
+        and @symbols.any(symbol => Int(symbol) == a[i] or Int(symbol) == b[i]))
+  }
+}
+
 // Decoding passes over all of this text.
 pub spec fn Alphabet.is_skipped(self, text: [u8]) -> Bool {
   @is_readable(text) and @digits_in(text).size == 0

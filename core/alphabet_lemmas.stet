@@ -200,6 +200,35 @@ pub spec fn Alphabet.code_for(self, digit: Int) -> Int {
   if 0 <= digit < @symbols.size { @folded(Int(@symbols[digit])) } else { 0 }
 }
 
+// A symbol's other form has its digit and its size, and isn't part of any longer character.
+pub proof fn retyped_is_read_alike(alphabet: Alphabet, a: [u8], b: [u8], offset: Int) {
+  decreases a.size
+  require alphabet.ignores_case, alphabet.is_retyped(a, b)
+
+  claim alphabet.readable_size(a) == alphabet.readable_size(b)
+  claim alphabet.digits_in(a) == alphabet.digits_in(b)
+  claim alphabet.places_in(a, offset) == alphabet.places_in(b, offset)
+
+  if a.size > 0 {
+    retyped_starts_alike(alphabet, a, b)
+    retyped_is_read_alike(alphabet, a[1..], b[1..], offset + 1)
+    if alphabet.first_meaning(a) != unknown {
+      width = utf8_width(a[0])
+      retyped_is_read_alike(alphabet, a[width..], b[width..], offset)
+    }
+  }
+}
+
+pub proof fn retyped_starts_alike(alphabet: Alphabet, a: [u8], b: [u8]) {
+  require alphabet.ignores_case, alphabet.is_retyped(a, b), a.size > 0
+
+  claim alphabet.first_meaning(a) == alphabet.first_meaning(b)
+  claim utf8_whole(a, 0) == utf8_whole(b, 0), utf8_width(a[0]) == utf8_width(b[0])
+  claim if alphabet.readable_size(a) == 0 and utf8_whole(a, 0) {
+    utf8_point(a, 0) == utf8_point(b, 0)
+  }
+}
+
 // UTF-8 sorts as its codes do, whatever comes after the characters.
 pub proof fn symbols_keep_order(alphabet: Alphabet, low: Int, high: Int, a: [u8], b: [u8]) {
   require alphabet.is_ascending(), 0 <= low < high < alphabet.symbols.size
