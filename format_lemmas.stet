@@ -66,7 +66,6 @@ internal proof fn case_changes_nothing(codec: Codec, a: [u8], b: [u8]) {
   if size < a.size {
     readable_prefix(alphabet, a)
     retyped_starts_alike(alphabet, a[size..], b[size..])
-    prove problem_with(a[size..]) == problem_with(b[size..])
   }
 }
 
