@@ -28,6 +28,10 @@ fn main() {
     // the check at byte 13 doesn't match: the mistake may be anywhere in the text
     Console.print("{error}")
   }
+
+  hex = Codec("0123456789ABCDEF", Options { ignore_case: true })
+  Console.print(hex.encode("hello"))                    // 68656C6C6F
+  Console.print(hex.decode("68656c6C6f").utf8_lossy())  // hello
 }
 ```
 
@@ -39,10 +43,13 @@ fn main() {
 | `line_break` | `"\n"` | What goes between lines. If there's a `line_width`, decoding skips its characters. |
 | `ignored` | `""` | Other characters that decoding skips. |
 | `check_symbols` | none | The number of check symbols that end the text, so that a wrong symbol or a swap of neighbours is always refused. |
+| `ignore_case` | false | Decoding takes a symbol from A to Z or a to z in either case. Encoding still writes the symbols as you gave them. |
 
 `Codec(…)` fails with an `AlphabetError` if the symbols or the separators are wrong. Otherwise a limit above 10,000 fails at once with `LimitTooLarge`, which has the `limit` that you asked for and the `largest` allowed. The limit is never lowered for you. Alphabets of 2, 4, 8, 16, 32, 64, 128 or 256 symbols accept any limit.
 
 With r symbols in the alphabet, a check of k symbols needs k to be at least 2, and r^k at most 2^48, so decimal digits allow 2 to 14. If nothing else is wrong, any other k fails at once with `CheckOutOfRange`, which has the `symbols` that you asked for and the `largest` allowed.
+
+With `ignore_case`, a symbol's other form can't have a meaning of its own. An alphabet with both forms of a letter, such as base 64's, fails with the `AlphabetError` `symbol_in_both_cases`. A separator that's the other form of a symbol, such as "f" with capital hex, fails with `separator_is_other_case`.
 
 Decode with the same symbols, `max_block_bytes`, `sortable` and `check_symbols` that you encoded with. Without a check, a text that's damaged or cut short may still be the encoding of some other bytes.
 
@@ -60,6 +67,7 @@ Take care with these:
 - **A check is no defence against forgery.** Anyone can work out the check for any text.
 - **A decoder's bytes can't be trusted until it has finished.** It gives a block's bytes as soon as k more symbols have followed it, and only `finish` judges the check. A `wrong_check` is at the offset of the first check symbol, but the mistake may be anywhere.
 - **Without `finish`, the ending and any check are lost.** You may drop a stream, as when a read or a write fails, so nothing tells you if you forget the call. In decimal digits, "hello, world" would come back as "hello, ". And a decoder's text isn't known to be valid until `finish` succeeds.
+- **`ignore_case` covers only the letters A to Z and a to z.** "é" doesn't stand for "É", and the Kelvin sign doesn't stand for "K". Nor does it cover separators, so to skip both "h" and "H", give both.
 - **A symbol is one Unicode code point.** Some emoji, such as "❤️", count as several symbols, some of them invisible. So "❤️👍" is an alphabet of three: U+2764, U+FE0F and U+1F44D. A channel that strips the invisible one damages the text.
 
 demo/main.stet is a command that streams standard input:
@@ -67,6 +75,7 @@ demo/main.stet is a command that streams standard input:
     stet build demo/main.stet -o tmp/demo
     printf hello | tmp/demo 0123456789 | tmp/demo --decode 0123456789
     printf hello | tmp/demo --check 2 0123456789
+    printf 68656c6c6f | tmp/demo --decode --ignore-case 0123456789ABCDEF
 
 ## The format
 - **Widths.** Each length, from 1 byte up, gets the fewest symbols that have room for all its values beside those of any shorter lengths of that width, and never fewer than the length before. Lengths share a width only above 256 symbols.
@@ -78,20 +87,21 @@ demo/main.stet is a command that streams standard input:
 For example, with decimal digits and k = 2, p is 97. "hello" is 0448378203247 without a check. 1044837820324700 leaves 19 when divided by 97, and adding 80 makes that 2, so the text is 044837820324780.
 
 ## Speed
-In bench/main.stet, on one core of a Xeon, ASCII alphabets encode at 250 to 600 MB/s and decode at 450 to 900 MB/s. Others decode at about 150 MB/s. With a check, ASCII alphabets run at 200 to 350 MB/s each way. A stream's memory doesn't grow with its length. Making a codec takes time that grows with the square of the limit, which adds 20 to 60 ms at the cap of 10,000 bytes. With 2, 4, 8 … or 256 symbols, a block of at most 7 bytes wastes nothing, and a higher limit costs no time. Finding a check's prime takes microseconds for a short check, about 20 ms for the longest, and 80 ms in the worst alphabet.
+In bench/main.stet, on one core of a Xeon, ASCII alphabets encode at 250 to 600 MB/s and decode at 450 to 900 MB/s. Others decode at about 150 MB/s. With a check, ASCII alphabets run at 200 to 350 MB/s each way. Ignoring case doesn't slow decoding. A stream's memory doesn't grow with its length. Making a codec takes time that grows with the square of the limit, which adds 20 to 60 ms at the cap of 10,000 bytes. With 2, 4, 8 … or 256 symbols, a block of at most 7 bytes wastes nothing, and a higher limit costs no time. Finding a check's prime takes microseconds for a short check, about 20 ms for the longest, and 80 ms in the worst alphabet.
 
 ## What's proved
-These hold for every alphabet, limit and option, of the calls that you make. The laws that take several calls are in proved.stet, and the terms that the claims use are in definitions.stet, core/format.stet and core/check.stet.
+These hold for every alphabet, limit and option, of the calls that you make. The laws that take several calls are in proved.stet, and the terms that the claims use are in definitions.stet, core/alphabet.stet, core/format.stet and core/check.stet.
 - **All bytes come back.** `decode` gives exactly what `encode` was given, whatever its length, and whatever separators lie between its symbols.
 - **The text is the format's.** `encode` gives the symbols that the format calls for, with a break between full lines, and nothing else. Any check is the smallest that leaves a remainder of 2, and p is the largest prime below r^k.
-- **A slip is refused.** With a check, `decode` fails on any text that differs from an encoding by one replaced symbol, or by a swap of two different neighbours, whatever separators it has.
-- **Only real encodings are accepted.** `decode` accepts a text only if, apart from its separators, it's what `encode` gives for the bytes that come back.
+- **A slip is refused.** With a check, `decode` fails on any text that differs from an encoding by one replaced symbol, or by a swap of two different neighbours, whatever separators it has. With `ignore_case`, that holds in any mix of cases, and a letter's other form isn't a replacement.
+- **Only real encodings are accepted.** `decode` accepts a text only if, apart from its separators, it's what `encode` gives for the bytes that come back. With `ignore_case` it may also differ in the case of A to Z, and in nothing else.
+- **Case doesn't matter.** With `ignore_case`, two texts that differ only in the case of symbols from A to Z give the same bytes, or the same problem at the same offset.
 - **The error is the first one.** Its problem and offset are those that `error_in` defines: the first bad block before the first bad character, or else that character, or else a bad length or ending, or else a wrong check. The last k symbols read never count as part of a block. A decoder that has failed stays failed.
 - **Order is kept.** If `keeps_order()`, inputs of equal length sort like their texts' bytes. It's true just when the symbols are in ascending order, and `sortable` makes it so.
 - **Chunks don't matter.** However a stream is cut, it gives the text, the bytes or the error that one call would.
 - **The block wastes the least.** No size within the limit takes fewer symbols per byte in this format. With up to 256 symbols, no width could be a symbol narrower. With more, making room for the endings can cost a symbol, so 4,096 symbols never get 3 bytes in 2.
 - **Lengths are right.** `symbol_count` and `encoded_length` are those of the real text. The text never exceeds `max_encoded_size`, and reaches it if all symbols have the same size. The decoded bytes never exceed `max_decoded_size`, and reach it with up to 256 symbols.
-- **A codec is accepted** just when its alphabet, its limit and its check are. The alphabet needs at least two symbols, none twice, and none that's a separator. The limit has to be at most 10,000, unless there are 2, 4, 8 … or 256 symbols. A wrong alphabet always gives an `AlphabetError`, and otherwise a wrong limit gives `LimitTooLarge`, with that limit and the cap. A wrong check alone gives `CheckOutOfRange`, with that number and the largest allowed.
+- **A codec is accepted** just when its alphabet, its limit and its check are. The alphabet needs at least two symbols, none twice, and none that's a separator. With `ignore_case`, no symbol's other form may be a symbol or a separator. The limit has to be at most 10,000, unless there are 2, 4, 8 … or 256 symbols. A wrong alphabet always gives an `AlphabetError`, and otherwise a wrong limit gives `LimitTooLarge`, with that limit and the cap. A wrong check alone gives `CheckOutOfRange`, with that number and the largest allowed.
 - **The search for a block is bounded.** Whatever the limit, it tries at most 10,000 sizes.
 - **Nothing panics,** and making a codec, encoding and decoding always end, whatever the text. So a program with `must not panic` can make any of these calls.
 
@@ -104,6 +114,7 @@ The proofs stop here:
 - That `max_decoded_size` is at most 2 too large above 256 symbols. If the symbols differ in size, that `max_encoded_size` counts each as the widest and no more, and doesn't fail for ordinary sizes.
 - That making a codec at the cap or with the longest check, or refusing a limit or a check that's too large, is quick.
 - That a decoder gives each block as soon as k more symbols have followed it.
+- That a codec with `ignore_case` gives the same texts and predictions as one without. Each is proved to follow the format, but no claim compares the two.
 - Which `AlphabetError` is given, the error for a stream that's too long, `symbols()`, the errors' messages, and the demo.
 
-The tests compare the package with a slow model that encodes and decodes, on generated alphabets of up to 5,000 symbols and a few of up to 300,000, with generated limits, checks, separators, chunks and damage. Each error's problem and offset has to be the model's. They also try every short text in a small alphabet, every slip of some short codes, and an alphabet of every Unicode character. test/demo.sh streams 20 MB through the demo, and compares it with the system's `base64` and `base32`. slow/importer.sh, which you run by hand, checks that the proofs also pass in a program that imports the package, and releases strict/main.stet as one.
+The tests compare the package with a slow model that encodes and decodes, on generated alphabets of up to 5,000 symbols and a few of up to 300,000, with generated limits, checks, separators, mixes of case, chunks and damage. Each error's problem and offset has to be the model's. They also try every short text in a small alphabet, every slip of some short codes, and an alphabet of every Unicode character. test/demo.sh streams 20 MB through the demo, and compares it with the system's `base64` and `base32`. slow/importer.sh, which you run by hand, checks that the proofs also pass in a program that imports the package, and releases strict/main.stet as one.
