@@ -90,22 +90,27 @@ For example, with decimal digits and k = 2, p is 97. "hello" is 0448378203247 wi
 In bench/main.stet, on one core of a Xeon, ASCII alphabets encode at 250 to 600 MB/s and decode at 450 to 900 MB/s. Others decode at about 150 MB/s. With a check, ASCII alphabets run at 200 to 350 MB/s each way. Ignoring case doesn't slow decoding. A stream's memory doesn't grow with its length. Making a codec takes time that grows with the square of the limit, which adds 20 to 60 ms at the cap of 10,000 bytes. With 2, 4, 8 … or 256 symbols, a block of at most 7 bytes wastes nothing, and a higher limit costs no time. Finding a check's prime takes microseconds for a short check, about 20 ms for the longest, and 80 ms in the worst alphabet.
 
 ## What's proved
-These hold for every alphabet, limit and option, of the calls that you make. The laws that take several calls are in proved.stet, and the terms that the claims use are in definitions.stet, core/alphabet.stet, core/format.stet and core/check.stet.
+These are proved of the package's public calls, for every alphabet and all options. The laws that take several calls are in proved.stet, and the terms that the claims use are in definitions.stet, core/alphabet.stet, core/format.stet and core/check.stet.
 - **All bytes come back.** `decode` gives exactly what `encode` was given, whatever its length, and whatever separators lie between its symbols.
 - **The text is the format's.** `encode` gives the symbols that the format calls for, with a break between full lines, and nothing else. Any check is the smallest that leaves a remainder of 2, and p is the largest prime below r^k.
-- **A slip is refused.** With a check, `decode` fails on any text that differs from an encoding by one replaced symbol, or by a swap of two different neighbours, whatever separators it has. With `ignore_case`, that holds in any mix of cases, and a letter's other form isn't a replacement.
+- **A slip is refused.** With a check, `decode` fails if one symbol of an encoding was replaced by another, or two different neighbours were swapped, whatever separators lie between them. With `ignore_case`, a letter's two forms count as one symbol. A symbol that's lost, added or mistyped as a separator isn't covered, and may pass.
 - **Only real encodings are accepted.** `decode` accepts a text only if, apart from its separators, it's what `encode` gives for the bytes that come back. With `ignore_case` it may also differ in the case of A to Z, and in nothing else.
 - **Case doesn't matter.** With `ignore_case`, two texts that differ only in the case of symbols from A to Z give the same bytes, or the same problem at the same offset.
-- **The error is the first one.** Its problem and offset are those that `error_in` defines: the first bad block before the first bad character, or else that character, or else a bad length or ending, or else a wrong check. The last k symbols read never count as part of a block. A decoder that has failed stays failed.
-- **Order is kept.** If `keeps_order()`, inputs of equal length sort like their texts' bytes. It's true just when the symbols are in ascending order, and `sortable` makes it so.
+- **The error is the first one.** `decode` gives the problem and offset of the first bad block or character. If there's neither, it reports a bad length or ending, and only then a wrong check. The last k symbols read never count as part of a block. A decoder that has failed stays failed.
+- **Order is kept.** If `keeps_order()`, inputs of equal length sort like their texts' bytes. `keeps_order()` is true just when the symbols are in ascending order, as `sortable` puts them.
 - **Chunks don't matter.** However a stream is cut, it gives the text, the bytes or the error that one call would.
-- **The block wastes the least.** No size within the limit takes fewer symbols per byte in this format. With up to 256 symbols, no width could be a symbol narrower. With more, making room for the endings can cost a symbol, so 4,096 symbols never get 3 bytes in 2.
+- **The block wastes the least.** No size within the limit takes fewer symbols per byte in this format. With up to 256 symbols, no block or ending could be a symbol shorter. With more, making room for the endings can cost a symbol, so 4,096 symbols never get 3 bytes in 2.
 - **Lengths are right.** `symbol_count` and `encoded_length` are those of the real text. The text never exceeds `max_encoded_size`, and reaches it if all symbols have the same size. The decoded bytes never exceed `max_decoded_size`, and reach it with up to 256 symbols.
-- **A codec is accepted** just when its alphabet, its limit and its check are. The alphabet needs at least two symbols, none twice, and none that's a separator. With `ignore_case`, no symbol's other form may be a symbol or a separator. The limit has to be at most 10,000, unless there are 2, 4, 8 … or 256 symbols. A wrong alphabet always gives an `AlphabetError`, and otherwise a wrong limit gives `LimitTooLarge`, with that limit and the cap. A wrong check alone gives `CheckOutOfRange`, with that number and the largest allowed.
+- **A codec is accepted just when it passes these three tests.** Otherwise you get the error of the first that it fails.
+  1. `AlphabetError`: there are at least two symbols, none twice, and none that's a separator. With `ignore_case`, no symbol's other form is a symbol or a separator.
+  2. `LimitTooLarge`: the limit is at most 10,000, or there are 2, 4, 8 … or 256 symbols. The error gives your limit and the cap.
+  3. `CheckOutOfRange`: any check has k of at least 2, and r^k of at most 2^48. The error gives your k and the largest allowed.
 - **The search for a block is bounded.** Whatever the limit, it tries at most 10,000 sizes.
-- **Nothing panics,** and making a codec, encoding and decoding always end, whatever the text. So a program with `must not panic` can make any of these calls.
+- **No call panics,** and making a codec, encoding and decoding always end, whatever the text. So a program with `must not panic` can make any of these calls.
 
 The proofs stop here:
+- They begin once you have your `Options`. Setting `max_block_bytes`, `line_width` or `check_symbols` to 0 or less panics in your own code, with no error to catch. So test a number that comes from outside first, as `Positive.of(n)` does.
+- They assume that the same codec encodes and decodes. With another `max_block_bytes`, a text may decode to other bytes and still pass its check.
 - They assume the claims of Stet's standard library and of `big`, and that memory doesn't run out. They limit how many block sizes are tried, but not time or memory.
 - What they say of a stream's error holds for its first 2^63 - 1 bytes, which is as far as an offset can count. `Decoder.push` refuses any more.
 
