@@ -5,6 +5,20 @@ must not panic
 
 import anybase { Codec, Options }
 
+// Every option comes from a plain value that nothing has tested, as it may from a program's
+// settings.
+fn options_from(
+  max_block_bytes: Int,
+  sortable: Bool,
+  line_width: Int?,
+  line_break: Str,
+  ignored: Str,
+  check_symbols: Int?,
+  ignore_case: Bool,
+) -> Options {
+  Options { max_block_bytes, sortable, line_width, line_break, ignored, check_symbols, ignore_case }
+}
+
 fn facts(codec: Codec, size: Size) -> Text {
   block = "{codec.block_bytes()} in {codec.block_symbols()} and {codec.check_symbols()}"
   counts = "{codec.symbol_count(size)} {codec.max_decoded_size(size) else 0}"
@@ -36,5 +50,6 @@ fn report(symbols: Str, options: Options, input: [u8], chunks: [List<u8>]) -> Te
 }
 
 fn main() {
-  Console.print(report("0123456789", Options {}, "104", [['1'], ['0', '5']]))
+  options = options_from(8, false, none, "\n", "", none, false)
+  Console.print(report("0123456789", options, "104", [['1'], ['0', '5']]))
 }
