@@ -12,7 +12,7 @@
 6. A predicted length is the real one, and a predicted maximum is never exceeded.
 7. The text holds nothing but my symbols and my line breaks.
 8. No text, however it's damaged, makes decoding panic or run forever.
-9. Whatever limit or number of check symbols I give, making a codec promptly gives me either a codec or an error that says why.
+9. Whatever block limit, line width or number of check symbols I give, making a codec promptly gives me either a codec or an error that says why.
 10. With a check, a text is refused if one symbol was replaced by another, or two different neighbouring symbols were swapped. That holds in every alphabet, at any length, and anywhere in the text, the check included.
 11. With `ignore_case`, a symbol typed in its other case gives the same bytes, or the same problem at the same offset, as the symbol itself.
 

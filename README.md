@@ -37,17 +37,23 @@ fn main() {
 
 | Option | Default | What it does |
 |-|-|-|
-| `max_block_bytes` | 8 | The limit on a block's size, in bytes. A larger one may save symbols. For most alphabets it can be at most 10,000. |
+| `max_block_bytes` | 8 | The limit on a block's size, in bytes. A larger one may save symbols. It's at least 1, and for most alphabets at most 10,000. |
 | `sortable` | false | Sorts the symbols, so that inputs of equal length sort like their texts. |
-| `line_width` | none | The number of symbols on each line. |
+| `line_width` | none | The number of symbols on each line, which is at least 1. |
 | `line_break` | `"\n"` | What goes between lines. If there's a `line_width`, decoding skips its characters. |
 | `ignored` | `""` | Other characters that decoding skips. |
 | `check_symbols` | none | The number of check symbols that end the text, so that a wrong symbol or a swap of neighbours is always refused. |
 | `ignore_case` | false | Decoding takes a symbol from A to Z or a to z in either case. Encoding still writes the symbols as you gave them. |
 
-`Codec(…)` fails with an `AlphabetError` if the symbols or the separators are wrong. Otherwise a limit above 10,000 fails at once with `LimitTooLarge`, which has the `limit` that you asked for and the `largest` allowed. The limit is never lowered for you. Alphabets of 2, 4, 8, 16, 32, 64, 128 or 256 symbols accept any limit.
+You can give any Int as the limit, the width or the number of check symbols, without testing it first. 0 never stands for none or for the default. `Codec(…)` fails with the first of these errors that applies:
 
-With r symbols in the alphabet, a check of k symbols needs k to be at least 2, and r^k at most 2^48, so decimal digits allow 2 to 14. If nothing else is wrong, any other k fails at once with `CheckOutOfRange`, which has the `symbols` that you asked for and the `largest` allowed.
+| Error | When | What it has |
+|-|-|-|
+| `AlphabetError` | The symbols or the separators are wrong. Any `line_width`, even a refused one, makes the line break a separator. | A case that says what's wrong |
+| `LimitTooSmall` | The limit is below 1. | Your `limit`, and the `least` allowed |
+| `LimitTooLarge` | The limit is above 10,000, unless there are 2, 4, 8, 16, 32, 64, 128 or 256 symbols. It's never lowered for you. | Your `limit`, and the `largest` allowed |
+| `CheckOutOfRange` | With r symbols in the alphabet and k in the check, k is below 2 or r^k is above 2^48. So decimal digits allow 2 to 14. | Your k as `symbols`, and the `largest` allowed |
+| `WidthTooSmall` | The line width is below 1. | Your `width`, and the `least` allowed |
 
 With `ignore_case`, a symbol's other form can't have a meaning of its own. An alphabet with both forms of a letter, such as base 64's, fails with the `AlphabetError` `symbol_in_both_cases`. A separator that's the other form of a symbol, such as "f" with capital hex, fails with `separator_is_other_case`.
 
@@ -101,15 +107,16 @@ These are proved of the package's public calls, for every alphabet and all optio
 - **Chunks don't matter.** However a stream is cut, it gives the text, the bytes or the error that one call would.
 - **The block wastes the least.** No size within the limit takes fewer symbols per byte in this format. With up to 256 symbols, no block or ending could be a symbol shorter. With more, making room for the endings can cost a symbol, so 4,096 symbols never get 3 bytes in 2.
 - **Lengths are right.** `symbol_count` and `encoded_length` are those of the real text. The text never exceeds `max_encoded_size`, and reaches it if all symbols have the same size. The decoded bytes never exceed `max_decoded_size`, and reach it with up to 256 symbols.
-- **A codec is accepted just when it passes these three tests.** Otherwise you get the error of the first that it fails.
+- **A codec is accepted just when it passes these four tests.** Otherwise you get the error of the first that it fails.
   1. `AlphabetError`: there are at least two symbols, none twice, and none that's a separator. With `ignore_case`, no symbol's other form is a symbol or a separator.
-  2. `LimitTooLarge`: the limit is at most 10,000, or there are 2, 4, 8 … or 256 symbols. The error gives your limit and the cap.
+  2. `LimitTooSmall` or `LimitTooLarge`: the limit is at least 1. It's also at most 10,000, unless there are 2, 4, 8 … or 256 symbols. The error gives your limit and the bound that it broke.
   3. `CheckOutOfRange`: any check has k of at least 2, and r^k of at most 2^48. The error gives your k and the largest allowed.
+  4. `WidthTooSmall`: any line width is at least 1. The error gives your width and that bound.
 - **The search for a block is bounded.** Whatever the limit, it tries at most 10,000 sizes.
-- **No call panics,** and making a codec, encoding and decoding always end, whatever the text. So a program with `must not panic` can make any of these calls.
+- **No call panics,** and making a codec, encoding and decoding always end, whatever the text. Nor can building `Options` panic, whatever numbers you give. So a program with `must not panic` can make any of these calls.
 
 The proofs stop here:
-- They begin once you have your `Options`. Setting `max_block_bytes`, `line_width` or `check_symbols` to 0 or less panics in your own code, with no error to catch. So test a number that comes from outside first, as `Positive.of(n)` does.
+- The four predictions take a `Size`, as a list's size is. Passing one an Int that's negative or above 2^56 panics in your own code, so test a count that comes from outside first, as `Size.of(n)` does.
 - They assume that the same codec encodes and decodes. With another `max_block_bytes`, a text may decode to other bytes and still pass its check.
 - They assume the claims of Stet's standard library and of `big`, and that memory doesn't run out. They limit how many block sizes are tried, but not time or memory.
 - What they say of a stream's error holds for its first 2^63 - 1 bytes, which is as far as an offset can count. `Decoder.push` refuses any more.

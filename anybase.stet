@@ -36,22 +36,33 @@ import ./core/layout { Layout, is_allowed_limit, width_for }
 import ./core/numerals { are_digits }
 
 pub type AlphabetError = alphabet.AlphabetError
+pub type LimitTooSmall = layout.LimitTooSmall
 pub type LimitTooLarge = layout.LimitTooLarge
 pub type CheckOutOfRange = check.CheckOutOfRange
 
+// The width of a line leaves no room for a symbol. Both numbers are in symbols.
+pub data WidthTooSmall { width: Int, least: Int }
+
+WidthTooSmall is Shown {
+  fn text(self) -> Text {
+    "a line width of {@width} symbols is too small: the least is {@least}"
+  }
+}
+
 pub type Positive = Int where it >= 1
 
+// Any number can be given here. `Codec.new` fails if one isn't allowed.
 pub data Options {
-  // The most bytes in a block. A larger limit may save symbols, but the time to make the codec, and
-  // to convert one block, grows with its square. So one above 10,000 is refused, except with 2, 4,
-  // 8 … or 256 symbols, where it costs no time.
-  max_block_bytes: Positive = 8,
+  // The most bytes in a block, which is at least 1. A larger limit may save symbols, but the time
+  // to make the codec, and to convert one block, grows with its square. So one above 10,000 is
+  // refused, except with 2, 4, 8 … or 256 symbols, where it costs no time.
+  max_block_bytes: Int = 8,
 
   // Puts the symbols in order of their codes, so that inputs of equal length sort like their texts.
   sortable: Bool = false,
 
-  // The number of symbols on each line, or none for one unbroken line.
-  line_width: Positive? = none,
+  // The number of symbols on each line, which is at least 1, or none for one unbroken line.
+  line_width: Int? = none,
 
   // What goes between lines. If there's a `line_width`, decoding skips these characters anywhere.
   line_break: Text = "\n",
@@ -62,7 +73,7 @@ pub data Options {
   // The number of symbols that end the text and let decoding refuse a mistyped one, or none for no
   // check. With r symbols in the alphabet, it has to be at least 2, and r to its power at most
   // 2^48.
-  check_symbols: Positive? = none,
+  check_symbols: Int? = none,
 
   // Makes decoding take a symbol from A to Z or a to z in either case. The other form of such a
   // symbol then can't be a symbol or a separator. Encoding is the same either way.
@@ -83,21 +94,35 @@ pub type Codec {
 
 data Lines { width: Positive, separator: Text }
 
+fn Lines.new(width: Int, separator: Str) -> Lines fails WidthTooSmall {
+  if width < 1 { fail WidthTooSmall { width, least: 1 } }
+  Lines { width, separator }
+}
+
 // Each character of `symbols` is one symbol, and the first stands for zero.
 pub fn Codec.new(symbols: Str, options: Options = Options {}) -> Codec
-    fails AlphabetError | LimitTooLarge | CheckOutOfRange {
+    fails AlphabetError | LimitTooSmall | LimitTooLarge | CheckOutOfRange | WidthTooSmall {
   spec given = symbols.char_list()
   spec skipped = options.separators().char_list()
-  spec has_blocks = is_usable(given, skipped, options.ignore_case)
-    and is_allowed_limit(given.size, options.max_block_bytes)
+  spec has_alphabet = is_usable(given, skipped, options.ignore_case)
+  spec has_blocks = has_alphabet and is_allowed_limit(given.size, options.max_block_bytes)
+  spec has_check = has_blocks and is_allowed_check(given.size, options.check_symbols)
+  spec is_too_narrow = options.line_width is some(width) and width < 1
 
   claim terminates
-  claim succeeds == (has_blocks and is_allowed_check(given.size, options.check_symbols))
+  claim succeeds == (has_check and not is_too_narrow)
 
-  // Wrong symbols or separators are reported whatever the limit is, and both come before the check.
-  claim (fails AlphabetError) == not is_usable(given, skipped, options.ignore_case)
-  claim (fails CheckOutOfRange)
-    == (has_blocks and not is_allowed_check(given.size, options.check_symbols))
+  // Wrong symbols or separators are reported first, and then the limit, the check and the width.
+  claim (fails AlphabetError) == not has_alphabet
+  claim (fails LimitTooSmall) == (has_alphabet and options.max_block_bytes < 1)
+  claim (fails CheckOutOfRange) == (has_blocks and not has_check)
+  claim (fails WidthTooSmall) == (has_check and is_too_narrow)
+
+  // Each error has the number that was given, and what's allowed.
+  claim if fails LimitTooSmall(error) {
+    error.limit == options.max_block_bytes and error.least == 1
+  }
+
   claim if fails LimitTooLarge(error) {
     error.limit == options.max_block_bytes and error.largest == 10_000
   }
@@ -105,6 +130,8 @@ pub fn Codec.new(symbols: Str, options: Options = Options {}) -> Codec
   claim if fails CheckOutOfRange(error) {
     error.symbols == options.check_symbols and is_largest_check(given.size, error.largest)
   }
+
+  claim if fails WidthTooSmall(error) { error.width == options.line_width and error.least == 1 }
 
   claim if succeeds { result.check_symbols() == (options.check_symbols else 0) }
 
@@ -130,20 +157,20 @@ pub fn Codec.new(symbols: Str, options: Options = Options {}) -> Codec
     }
   }
 
-  lines = options.line_width.map(width => Frozen.of(Lines { width, separator: options.line_break }))
   separators = options.separators()
   var chars = symbols.char_list()
   if options.sortable { chars.sort() }
   proof usable_in_any_order(chars, given, skipped, options.ignore_case)
   chosen = Alphabet(chars, separators.char_list(), options.ignore_case)
-  proof if lines is some(breaks) { separators_are_skipped(chosen, breaks.separator) }
+  proof if options.line_width is not none { separators_are_skipped(chosen, options.line_break) }
 
+  // The fields are made in this order, which decides the error if several options are wrong.
   Codec {
     layout: Frozen.of(Layout(chosen.radix(), options.max_block_bytes)),
     base: Frozen.of(Base(chosen.radix())),
     check: Frozen.of(Check(chosen.radix(), options.check_symbols)),
+    lines: options.line_width.map(width => Frozen.of(Lines(width, options.line_break))),
     alphabet: Frozen.of(chosen),
-    lines,
   }
 }
 

@@ -5,10 +5,19 @@ import big { Nat }
 // The number of symbols in an alphabet. Unicode has fewer characters than the upper bound.
 pub type Radix = Int where 2 <= it <= 0x11_0000
 
-pub type BlockLimit = Int where it >= 1
+type BlockLimit = Int where it >= 1
 
 // The time to try every size up to a limit grows with its square.
 const largest_limit = 10_000
+
+// The limit on a block's size leaves no room for a byte. Both numbers are in bytes.
+pub data LimitTooSmall { limit: Int, least: Int }
+
+LimitTooSmall is Shown {
+  fn text(self) -> Text {
+    "a block limit of {@limit} bytes is too small: the least is {@least}"
+  }
+}
 
 // The limit on a block's size is more than this alphabet allows. Both numbers are in bytes.
 pub data LimitTooLarge { limit: Int, largest: Int }
@@ -41,9 +50,12 @@ pub type Layout {
     bytes <= 3 * @widths[bytes] and @widths[bytes] <= 8 * bytes
   }
 
-pub fn Layout.new(radix: Radix, max_block_bytes: BlockLimit) -> Layout fails LimitTooLarge {
+pub fn Layout.new(radix: Radix, max_block_bytes: Int) -> Layout
+    fails LimitTooSmall | LimitTooLarge {
   claim succeeds == is_allowed_limit(radix, max_block_bytes)
-  claim if fails error {
+  claim (fails LimitTooSmall) == (max_block_bytes < 1)
+  claim if fails LimitTooSmall(error) { error.limit == max_block_bytes and error.least == 1 }
+  claim if fails LimitTooLarge(error) {
     error.limit == max_block_bytes and error.largest == largest_limit
   }
 
@@ -64,6 +76,7 @@ pub fn Layout.new(radix: Radix, max_block_bytes: BlockLimit) -> Layout fails Lim
     }
   }
 
+  if max_block_bytes < 1 { fail LimitTooSmall { limit: max_block_bytes, least: 1 } }
   if max_block_bytes > largest_limit and not can_waste_nothing(radix) {
     fail LimitTooLarge { limit: max_block_bytes, largest: largest_limit }
   }
@@ -196,7 +209,7 @@ fn least_wasteful(widths: [Size]) -> Size {
 // The rest of this file defines the allowed limits and the format's widths, for the claims.
 
 pub spec fn is_allowed_limit(symbols: Int, limit: Int) -> Bool {
-  limit <= 10_000 or symbols is 2 | 4 | 8 | 16 | 32 | 64 | 128 | 256
+  limit >= 1 and (limit <= 10_000 or symbols is 2 | 4 | 8 | 16 | 32 | 64 | 128 | 256)
 }
 
 // The number of symbols in an input's whole blocks and its ending.

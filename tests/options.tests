@@ -1,7 +1,7 @@
 // The numbers in `Options`, as a caller gives them who reads them from outside and doesn't test
 // them.
 
-import anybase { CheckOutOfRange, Codec, Options }
+import anybase { CheckOutOfRange, Codec, LimitTooLarge, LimitTooSmall, Options, WidthTooSmall }
 import ./samples { decimal }
 
 const hex = "0123456789abcdef"
@@ -41,10 +41,10 @@ test "the least of each number is accepted" {
 
 test "the symbols are judged first, and then the limit, the check and the width" {
   expect Codec("001", numbers(0, 0, 0)) fails :repeated_symbol('0')
-  expect message_for(decimal, numbers(0, 0, 0)).starts_with("a block limit of 0 bytes")
-  expect message_for(decimal, numbers(10_001, 0, 0)).starts_with("a block limit of 10001 bytes")
+  expect Codec(decimal, numbers(0, 0, 0)) fails LimitTooSmall { limit: 0, least: 1 }
+  expect Codec(decimal, numbers(10_001, 0, 0)) fails LimitTooLarge { limit: 10_001, .. }
   expect Codec(decimal, numbers(8, 0, 0)) fails CheckOutOfRange { symbols: 0, largest: 14 }
-  expect message_for(decimal, numbers(8, 2, 0)).starts_with("a line width of 0 symbols")
+  expect Codec(decimal, numbers(8, 2, 0)) fails WidthTooSmall { width: 0, least: 1 }
 }
 
 test "even a refused width makes the line break a separator" {
