@@ -195,3 +195,31 @@ test "inputs of equal length keep their order with a check" (count: Count, pairs
   b = pairs.map(pair => pair.1)
   expect (codec.encode(a) < codec.encode(b)) == (a < b)
 }
+
+test "two lines of 50 in hex can be swapped without a check of 2 noticing" {
+  codec = Codec("0123456789abcdef", Options { check_symbols: 2, line_width: 50 })
+  alice = "Pay Alice 100 dollars.".pad_end(25)
+  bob = "Pay Bob 999 dollars.".pad_end(25)
+  lines = codec.encode(alice + bob).lines().map(line => "{line}")
+  expect lines.map(line => line.size) == [50, 50, 2] and lines[2] == "28"
+  expect codec.decode("{lines[1]}\n{lines[0]}\n28") == (bob + alice).bytes
+}
+
+type Bits = Int where 1 <= it <= 4
+
+// In these alphabets every block is possible, so only the check could refuse a swap.
+test "a swap of symbols d apart passes just when r^d leaves 1" (bits: Bits, seed: u64) {
+  radix = 1 << bits
+  symbols = samples.symbols(radix)
+  codec = checked(symbols, 2)
+  prime = Model(symbols, 8, 2).prime
+  code = codec.encode(samples.noise(60, seed)).char_list()
+  var remainder = 1
+  for distance in 1..120 {
+    remainder = remainder * radix % prime
+    var typed = copy code
+    typed.swap(0, distance)
+    passes = decode_chunks(codec, [copy Text.from_chars(typed).bytes]) is :bytes(_)
+    expect passes == (remainder == 1 or typed == code)
+  }
+}
