@@ -69,7 +69,8 @@ Decode with the same symbols, `max_block_bytes`, `sortable` and `check_symbols` 
 
 Take care with these:
 - **Keys of mixed lengths may sort wrongly.** Order is promised only for inputs of equal length, even with `sortable`. In decimal digits, [0, 255] is "00255" and [1] is "001", so the texts sort the other way from the bytes.
-- **A check doesn't catch everything.** Damage other than one wrong symbol or one swap can still pass, about once in p times. p is the largest prime below r^k, which is 97 for two decimal digits.
+- **A check doesn't catch everything.** Only one wrong symbol, or one swap of neighbours, is always refused. Random damage passes about once in p times. p is the largest prime below r^k, which is 97 for two decimal digits.
+- **Some damage passes a check every time.** For one, it never notices a swap of two symbols, or of two full lines, that start d symbols apart, where r^d leaves 1 when divided by p. In hex with 2 check symbols, p is 251, and d can be 25, 50 or any other multiple of 25. So with lines of 50, encode "Pay Alice 100 dollars." and "Pay Bob 999 dollars.", each padded with spaces to 25 bytes so that it fills a line. If the two lines are swapped, the text decodes to Bob's record and then Alice's with no error, and it would whatever they held.
 - **A check is no defence against forgery.** Anyone can work out the check for any text.
 - **A decoder's bytes can't be trusted until it has finished.** It gives a block's bytes as soon as k more symbols have followed it, and only `finish` judges the check. A `wrong_check` is at the offset of the first check symbol, but the mistake may be anywhere.
 - **Without `finish`, the ending and any check are lost.** You may drop a stream, as when a read or a write fails, so nothing tells you if you forget the call. In decimal digits, "hello, world" would come back as "hello, ". And a decoder's text isn't known to be valid until `finish` succeeds.
@@ -125,6 +126,7 @@ The proofs stop here:
 - That the definitions say what this page does. The claims also share one line with the code: which characters the options make separators.
 - That `max_decoded_size` is at most 2 too large above 256 symbols. If the symbols differ in size, that `max_encoded_size` counts each as the widest and no more, and doesn't fail for ordinary sizes.
 - That making a codec at the cap or with the longest check, or refusing a limit or a check that's too large, is quick.
+- That a swap of symbols or lines that are d apart passes a check where r^d leaves 1. That random damage passes about once in p times is neither proved nor tested.
 - That a decoder gives each block as soon as k more symbols have followed it.
 - That a codec with `ignore_case` gives the same texts and predictions as one without. Each is proved to follow the format, but no claim compares the two.
 - Which `AlphabetError` is given, the error for a stream that's too long, `symbols()`, the errors' messages, and the demo.
