@@ -88,10 +88,24 @@ demo/main.stet is a command that streams standard input:
 - **Widths.** Each length, from 1 byte up, gets the fewest symbols that have room for all its values beside those of any shorter lengths of that width, and never fewer than the length before. Lengths share a width only above 256 symbols.
 - **Blocks.** The block is the length within the limit that takes the fewest symbols per byte. Its bytes are read as a big-endian number, and written at its width, with the first symbol as zero.
 - **Endings.** Whatever is left over is written in the same way, at its own width. Lengths that share a width take consecutive ranges of its numbers, longest first.
-- **Base 32, base 64 and the like.** If a block's symbols hold exactly its bits, an ending has its spare zero bits last. So RFC 4648's alphabets give its text without the `=`. Z85's alphabet gives Z85 for whole blocks. Bitcoin's base 58 has no blocks, and is a different format.
+- **Base 32, base 64 and the like.** If a block's symbols hold exactly its bits, an ending has its spare zero bits last.
 - **Checks.** The k check symbols come once, after all the others, even for an empty input, and fill lines like any others. Let p be the largest prime below r^k. Read all of the text's symbols, check included, as one number in base r, with an extra digit 1 in front. The check is the smallest k-digit value, leading zeros included, that makes this number leave a remainder of 2 when divided by p. A larger value with the same remainder is refused, so a verifier also has to see that the check is below p.
 
 For example, with decimal digits and k = 2, p is 97. "hello" is 0448378203247 without a check. 1044837820324700 leaves 19 when divided by 97, and adding 80 makes that 2, so the text is 044837820324780.
+
+## Standards
+A standard's alphabet gives that standard's text only at these limits, which all include the default. That's with no check, and with the symbols in the standard's order, which `sortable` may change.
+
+| Alphabet | `max_block_bytes` | The text |
+|-|-|-|
+| RFC 4648's base 16 | any | The standard's |
+| RFC 4648's base 32 | 5 or more | The standard's, without the `=` |
+| RFC 4648's base 64 | 3 or more | The standard's, without the `=` |
+| Z85 | 4 to 136 | The standard's, if the input is a multiple of 4 bytes |
+
+Any other limit gives a different format, and may read the standard's text as other bytes with no error. With a limit of 137, Z85's "HelloWorld" decodes to the wrong bytes, and with a limit of 4, base 32 writes "foobar" as "GM33PGEYLS" and not "MZXW6YTBOI".
+
+Base 45 and base 58 are different formats at every limit. RFC 9285's base 45 puts a block's lowest digit first, so its "BB8", which means "AB", decodes here to the bytes 58 fa. Bitcoin's base 58 has no blocks.
 
 ## Speed
 In bench/main.stet, on one core of a Xeon, ASCII alphabets encode at 250 to 600 MB/s and decode at 450 to 900 MB/s. Others decode at about 150 MB/s. With a check, ASCII alphabets run at 200 to 350 MB/s each way. Ignoring case doesn't slow decoding. A stream's memory doesn't grow with its length. Making a codec takes time that grows with the square of the limit, which adds 20 to 60 ms at the cap of 10,000 bytes. With 2, 4, 8 … or 256 symbols, a block of at most 7 bytes wastes nothing, and a higher limit costs no time. Finding a check's prime takes microseconds for a short check, about 20 ms for the longest, and 80 ms in the worst alphabet.
@@ -127,6 +141,7 @@ The proofs stop here:
 - That `max_decoded_size` is at most 2 too large above 256 symbols. If the symbols differ in size, that `max_encoded_size` counts each as the widest and no more, and doesn't fail for ordinary sizes.
 - That making a codec at the cap or with the longest check, or refusing a limit or a check that's too large, is quick.
 - That a swap of symbols or lines that are d apart passes a check where r^d leaves 1. That random damage passes about once in p times is neither proved nor tested.
+- That the standards hold at the limits above, and not at others.
 - That a decoder gives each block as soon as k more symbols have followed it.
 - That a codec with `ignore_case` gives the same texts and predictions as one without. Each is proved to follow the format, but no claim compares the two.
 - Which `AlphabetError` is given, the error for a stream that's too long, `symbols()`, the errors' messages, and the demo.
