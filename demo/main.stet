@@ -4,6 +4,13 @@ import anybase { Codec, Options, Positive }
 import cli
 import io
 
+// Nothing more is read or written once a write has failed.
+claim before io.read_stdin_chunk() { io.write_stdout never failed }
+claim before io.write_stdout(_) { io.write_stdout never failed }
+
+// Other ways to print don't say that they failed. Only the help may use one.
+claim never uses Stdout except [io.write_stdout, cli.read, cli.report]
+
 // Turns bytes into text in any alphabet, and back.
 data Arguments {
   decode: Bool,         // turn text back into bytes
@@ -30,6 +37,8 @@ fn decode(codec: Codec) {
 }
 
 fn main() -> u8 {
+  claim if succeeds and result == 0 { io.write_stdout never failed }
+
   arguments = cli.read<Arguments>("demo") catch e { return cli.report(e) }
   options = Options {
     max_block_bytes: arguments.block,
