@@ -84,6 +84,8 @@ demo/main.stet is a command that streams standard input:
     printf hello | tmp/demo --check 2 0123456789
     printf 68656c6c6f | tmp/demo --decode --ignore-case 0123456789ABCDEF
 
+If a write fails, it stops at once, says why on standard error and exits with 1. If its reader closes the pipe, it exits quietly with 141.
+
 ## The format
 - **Widths.** Each length, from 1 byte up, gets the fewest symbols that have room for all its values beside those of any shorter lengths of that width, and never fewer than the length before. Lengths share a width only above 256 symbols.
 - **Blocks.** The block is the length within the limit that takes the fewest symbols per byte. Its bytes are read as a big-endian number, and written at its width, with the first symbol as zero.
@@ -130,6 +132,8 @@ These are proved of the package's public calls, for every alphabet and all optio
 - **The search for a block is bounded.** Whatever the limit, it tries at most 10,000 sizes.
 - **No call panics,** and making a codec, encoding and decoding always end, whatever the text. Nor can building `Options` panic, whatever numbers you give. So a program with `must not panic` can make any of these calls.
 
+Of the demo, it's proved that after a failed write it neither reads its input nor writes its output again, and doesn't exit with 0.
+
 The proofs stop here:
 - The four predictions take a `Size`, as a list's size is. Passing one an Int that's negative or above 2^56 panics in your own code, so test a count that comes from outside first, as `Size.of(n)` does.
 - They assume that the same codec encodes and decodes. With another `max_block_bytes`, a text may decode to other bytes and still pass its check.
@@ -144,6 +148,6 @@ The proofs stop here:
 - That the standards hold at the limits above, and not at others.
 - That a decoder gives each block as soon as k more symbols have followed it.
 - That a codec with `ignore_case` gives the same texts and predictions as one without. Each is proved to follow the format, but no claim compares the two.
-- Which `AlphabetError` is given, the error for a stream that's too long, `symbols()`, the errors' messages, and the demo.
+- Which `AlphabetError` is given, the error for a stream that's too long, `symbols()`, the errors' messages, and the rest of the demo.
 
-The tests compare the package with a slow model that encodes and decodes, on generated alphabets of up to 5,000 symbols and a few of up to 300,000, with generated limits, checks, separators, mixes of case, chunks and damage. Each error's problem and offset has to be the model's. They also try every short text in a small alphabet, every slip of some short codes, and an alphabet of every Unicode character. test/demo.sh streams 20 MB through the demo, and compares it with the system's `base64` and `base32`. slow/importer.sh, which you run by hand, checks that the proofs also pass in a program that imports the package, and releases strict/main.stet as one.
+The tests compare the package with a slow model that encodes and decodes, on generated alphabets of up to 5,000 symbols and a few of up to 300,000, with generated limits, checks, separators, mixes of case, chunks and damage. Each error's problem and offset has to be the model's. They also try every short text in a small alphabet, every slip of some short codes, and an alphabet of every Unicode character. test/demo.sh streams 20 MB through the demo, and compares it with the system's `base64` and `base32`. test/demo_output.sh gives it a full disk and a closed pipe. slow/importer.sh, which you run by hand, checks that the proofs also pass in a program that imports the package, and releases strict/main.stet as one.

@@ -11,6 +11,9 @@ claim before io.write_stdout(_) { io.write_stdout never failed }
 // Other ways to print don't say that they failed. Only the help may use one.
 claim never uses Stdout except [io.write_stdout, cli.read, cli.report]
 
+// What a shell reports for any command whose reader has gone away.
+const closed_pipe_code = 141
+
 // Turns bytes into text in any alphabet, and back.
 data Arguments {
   decode: Bool,         // turn text back into bytes
@@ -24,16 +27,22 @@ data Arguments {
 
 Arguments is cli.Cli { decode as "-d --decode", symbols as "SYMBOLS" }
 
+data WriteFailed { cause: io.Error }
+
+fn write(bytes: [u8]) {
+  io.write_stdout(bytes) catch cause { fail WriteFailed { cause } }
+}
+
 fn encode(codec: Codec) {
   var encoder = codec.encoder()
-  while io.read_stdin_chunk() is some(chunk) { Stdout.write(encoder.push(chunk)) }
-  Console.print(encoder.finish())
+  while io.read_stdin_chunk() is some(chunk) { write(encoder.push(chunk)) }
+  write(encoder.finish() + "\n")
 }
 
 fn decode(codec: Codec) {
   var decoder = codec.decoder()
-  while io.read_stdin_chunk() is some(chunk) { Stdout.write(decoder.push(chunk)) }
-  Stdout.write(decoder.finish())
+  while io.read_stdin_chunk() is some(chunk) { write(decoder.push(chunk)) }
+  write(decoder.finish())
 }
 
 fn main() -> u8 {
@@ -50,6 +59,12 @@ fn main() -> u8 {
   }
 
   codec = Codec(arguments.symbols, options)
-  if arguments.decode { decode(codec) } else { encode(codec) }
+  {
+    if arguments.decode { decode(codec) } else { encode(codec) }
+  } catch WriteFailed { cause } {
+    if cause.reason is :closed { return closed_pipe_code }
+    return io.report(1, "error: couldn't write {cause}")
+  }
+
   0
 }
