@@ -82,3 +82,17 @@ printf hello | "$demo" --ignore-case 01aA > "$work/text" 2> "$work/error" || sta
 test "$status" = 1
 test ! -s "$work/text"
 grep -qF "case can't be ignored: the alphabet has 'a' (U+0061) in both cases" "$work/error"
+
+# So is one that isn't UTF-8. This ends with the lone byte c9.
+status=0
+printf '\257' | "$demo" "$(printf '0123456789ABCDE\311')" > "$work/text" 2> "$work/error" || status=$?
+test "$status" = 1 || { echo "an alphabet that isn't UTF-8 gave $status"; exit 1; }
+test ! -s "$work/text"
+grep -qF "the alphabet isn't UTF-8" "$work/error"
+
+# U+10FEC9, which stands for that byte in a program's arguments, is a symbol like any other.
+private=$(printf '\364\217\273\211')
+printf '\257' > "$work/byte"
+"$demo" "0123456789ABCDE$private" < "$work/byte" > "$work/text"
+printf 'A%s\n' "$private" | cmp - "$work/text"
+"$demo" --decode "0123456789ABCDE$private" < "$work/text" | cmp - "$work/byte"
