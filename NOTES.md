@@ -15,6 +15,7 @@
 9. Whatever block limit, line width or number of check symbols I give, making a codec promptly gives me either a codec or an error that says why.
 10. With a check, a text is refused if one symbol was replaced by another, or two different neighbouring symbols were swapped. That holds in every alphabet, at any length, and anywhere in the text, the check included.
 11. With `ignore_case`, a symbol typed in its other case gives the same bytes, or the same problem at the same offset, as the symbol itself.
+12. The demo's text holds nothing but the symbols that I gave it, and line breaks.
 
 Rules 1 to 9 and 11 hold with a check and without one. With `ignore_case`, a letter's two forms are one symbol in rules 3 and 10.
 
@@ -38,3 +39,5 @@ Rules 1 to 9 and 11 hold with a check and without one. With `ignore_case`, a let
 - A `push` that fails returns none of that chunk's bytes, and the decoder then fails in the same way on every later call.
 - A chunk that would take a stream past 2^63 - 1 bytes isn't read, and fails as `too_long`.
 - A predicted length that doesn't fit in an Int fails with `TooLong`.
+- The demo ends its text with a newline, and skips CR and LF when it decodes, so it refuses an alphabet that has either.
+- The demo refuses a `--block`, `--wrap` or `--check` below 1 as a wrong command line, with exit code 2, before it looks at the alphabet.

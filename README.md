@@ -84,7 +84,7 @@ demo/main.stet is a command that streams standard input:
     printf hello | tmp/demo --check 2 0123456789
     printf 68656c6c6f | tmp/demo --decode --ignore-case 0123456789ABCDEF
 
-If a write fails, it stops at once, says why on standard error and exits with 1. If its reader closes the pipe, it exits quietly with 141.
+It takes the alphabet exactly as given, and refuses one that isn't UTF-8. Put `--` before one that begins with a dash. If a write fails, it stops at once, says why on standard error and exits with 1. If its reader closes the pipe, it exits quietly with 141.
 
 ## The format
 - **Widths.** Each length, from 1 byte up, gets the fewest symbols that have room for all its values beside those of any shorter lengths of that width, and never fewer than the length before. Lengths share a width only above 256 symbols.
@@ -150,4 +150,4 @@ The proofs stop here:
 - That a codec with `ignore_case` gives the same texts and predictions as one without. Each is proved to follow the format, but no claim compares the two.
 - Which `AlphabetError` is given, the error for a stream that's too long, `symbols()`, the errors' messages, and the rest of the demo.
 
-The tests compare the package with a slow model that encodes and decodes, on generated alphabets of up to 5,000 symbols and a few of up to 300,000, with generated limits, checks, separators, mixes of case, chunks and damage. Each error's problem and offset has to be the model's. They also try every short text in a small alphabet, every slip of some short codes, and an alphabet of every Unicode character. test/demo.sh streams 20 MB through the demo, and compares it with the system's `base64` and `base32`. test/demo_output.sh gives it a full disk and a closed pipe. slow/importer.sh, which you run by hand, checks that the proofs also pass in a program that imports the package, and releases strict/main.stet as one.
+The tests compare the package with a slow model that encodes and decodes, on generated alphabets of up to 5,000 symbols and a few of up to 300,000, with generated limits, checks, separators, mixes of case, chunks and damage. Each error's problem and offset has to be the model's. They also try every short text in a small alphabet, every slip of some short codes, and an alphabet of every Unicode character. test/demo.sh streams 20 MB through the demo, and compares it with the system's `base64` and `base32`. test/demo_output.sh gives it a full disk and a closed pipe, and demo/main.tests compares it with the package on generated alphabets, UTF-8 or not. slow/importer.sh, which you run by hand, checks that the proofs also pass in a program that imports the package, and releases strict/main.stet as one.

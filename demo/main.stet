@@ -3,6 +3,7 @@
 import anybase { Codec, Options, Positive }
 import cli
 import io
+import system
 
 // Nothing more is read or written once a write has failed.
 claim before io.read_stdin_chunk() { io.write_stdout never failed }
@@ -58,7 +59,10 @@ fn main() -> u8 {
     ignored: "\r\n",
   }
 
-  codec = Codec(arguments.symbols, options)
+  // An argument comes with some of its bytes escaped, so its text isn't always what was typed.
+  symbols = system.raw_name_bytes(arguments.symbols).into_text()
+    else return io.report(1, "error: the alphabet isn't UTF-8")
+  codec = Codec(symbols, options)
   {
     if arguments.decode { decode(codec) } else { encode(codec) }
   } catch WriteFailed { cause } {
