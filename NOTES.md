@@ -1,7 +1,7 @@
 # Notes
 
 ## Open questions about the spec
-- With `ignore_case`, what should happen if the alphabet has both forms of a letter, as base 64 does, or a separator is the other form of a symbol? The ticket doesn't say. One character would then have two meanings, and either choice would break rule 1, rule 11 or the promise that separators are skipped. So for now, such a codec is refused.
+None.
 
 ## Rules that must always hold
 1. I get back exactly the bytes that I put in, leading zeros included.
