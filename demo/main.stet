@@ -8,6 +8,7 @@ import system
 // Nothing more is read or written once a write has failed.
 claim before io.read_stdin_chunk() { io.write_stdout never failed }
 claim before io.write_stdout(_) { io.write_stdout never failed }
+claim never uses Stdin except [io.read_stdin_chunk]
 
 // Other ways to print don't say that they failed. Only the help may use one.
 claim never uses Stdout except [io.write_stdout, cli.read, cli.report]
