@@ -69,8 +69,8 @@ Decode with the same symbols, `max_block_bytes`, `sortable` and `check_symbols` 
 
 Take care with these:
 - **Keys of mixed lengths may sort wrongly.** Order is promised only for inputs of equal length, even with `sortable`. In decimal digits, [0, 255] is "00255" and [1] is "001", so the texts sort the other way from the bytes.
-- **A check doesn't catch everything.** Only one wrong symbol, or one swap of neighbours, is always refused. Random damage passes about once in p times. p is the largest prime below r^k, which is 97 for two decimal digits.
-- **Some damage passes a check every time.** For one, it never notices a swap of two symbols, or of two full lines, that start d symbols apart, where r^d leaves 1 when divided by p. In hex with 2 check symbols, p is 251, and d can be 25, 50 or any other multiple of 25. So with lines of 50, encode "Pay Alice 100 dollars." and "Pay Bob 999 dollars.", each padded with spaces to 25 bytes so that it fills a line. If the two lines are swapped, the text decodes to Bob's record and then Alice's with no error, and it would whatever they held.
+- **A check doesn't catch everything.** It promises only to refuse one wrong symbol, or one swap of neighbours. Random damage passes about once in p times. p is the largest prime below r^k, which is 97 for two decimal digits.
+- **Some damage passes a check every time.** For one, swapping two symbols or two full lines that start d symbols apart doesn't change the check, if r^d leaves 1 when divided by p. In hex with 2 check symbols, p is 251, and d can be 25, 50 or any other multiple of 25. So with lines of 50, encode "Pay Alice 100 dollars." and "Pay Bob 999 dollars.", each padded with spaces to 25 bytes so that it fills a line. If the two lines are swapped, the text decodes to Bob's record and then Alice's with no error, and it would whatever they held.
 - **A check is no defence against forgery.** Anyone can work out the check for any text.
 - **A decoder's bytes can't be trusted until it has finished.** It gives a block's bytes as soon as k more symbols have followed it, and only `finish` judges the check. A `wrong_check` is at the offset of the first check symbol, but the mistake may be anywhere.
 - **Without `finish`, the ending and any check are lost.** You may drop a stream, as when a read or a write fails, so nothing tells you if you forget the call. In decimal digits, "hello, world" would come back as "hello, ". And a decoder's text isn't known to be valid until `finish` succeeds.
