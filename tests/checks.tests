@@ -1,6 +1,7 @@
-import anybase { CheckOutOfRange, Codec, DecodeError, LimitTooLarge, Options, Positive, Problem }
+import anybase { CheckOutOfRange, Codec, DecodeError, LimitTooLarge, Options, Positive }
+import ./helpers { decode_chunks, encode_chunks, expect_error, expect_round_trip, message_for }
 import ./model { Model }
-import ./samples { decode_chunks }
+import ./samples { Count, Width }
 
 fn checked(symbols: Str, check_symbols: Positive) -> Codec {
   Codec(symbols, Options { check_symbols })
@@ -12,29 +13,17 @@ fn dashed() -> Codec {
   Codec(samples.crockford, Options { check_symbols: 3, line_width: 4, line_break: "-" })
 }
 
-fn expect_code(codec: Codec, bytes: [u8], text: Str) {
-  expect codec.encode(bytes) == text
-  expect codec.decode(text) == bytes
-  expect decode_chunks(codec, text.bytes.map(byte => [byte])) == :bytes(bytes)
-}
-
-fn expect_error(codec: Codec, text: Str, problem: Problem, offset: Int) {
-  error = DecodeError { offset, problem }
-  expect codec.decode(text) fails error
-  expect decode_chunks(codec, text.bytes.map(byte => [byte])) == :error(error)
-}
-
 test "a codec says how many check symbols it has" {
   expect Codec(samples.decimal).check_symbols() == 0
   expect decimal().check_symbols() == 2
 }
 
 test "decimal codes end with their check, even for an empty input" {
-  expect_code(decimal(), "hello", "044837820324780")
-  expect_code(decimal(), [], "96")
-  expect_code(decimal(), [0], "00009")
-  expect_code(decimal(), [0, 0], "0000023")
-  expect_code(decimal(), [3], "00300")
+  expect_round_trip(decimal(), "hello", "044837820324780")
+  expect_round_trip(decimal(), [], "96")
+  expect_round_trip(decimal(), [0], "00009")
+  expect_round_trip(decimal(), [0, 0], "0000023")
+  expect_round_trip(decimal(), [3], "00300")
 }
 
 test "a wrong digit, a swap and a larger check with the same remainder are refused" {
@@ -93,7 +82,7 @@ test "predictions count the check" {
 }
 
 test "check symbols fill lines like any others" {
-  expect_code(dashed(), [0, 0, 1, 2, 3], "0000-20G3-6R2")
+  expect_round_trip(dashed(), [0, 0, 1, 2, 3], "0000-20G3-6R2")
   expect (dashed().symbol_count(5), dashed().encoded_length(5)) == (11, 13)
   expect dashed().decode("000020G36-R2--") == [0, 0, 1, 2, 3]
   expect_error(dashed(), "0002-00G3-6R2", :wrong_check, 10)
@@ -102,14 +91,14 @@ test "check symbols fill lines like any others" {
 test "a check can follow an ending that's as wide as a block" {
   codec = checked(samples.ideographs(4096), 2)
   expect codec.symbol_count(6) == codec.block_symbols() + 2
-  expect_code(codec, "hello!", "\u{4f00}\u{5486}\u{536c}\u{54c6}\u{5d21}\u{4ed5}\u{54c4}")
+  expect_round_trip(codec, "hello!", "\u{4f00}\u{5486}\u{536c}\u{54c6}\u{5d21}\u{4ed5}\u{54c4}")
   expect_error(codec, "\u{4f00}\u{5486}\u{536c}\u{54c6}\u{5d21}\u{4ed5}\u{54c5}", :wrong_check, 15)
 }
 
 test "the largest checks and the smallest" {
-  expect_code(checked(samples.decimal, 14), "hello", "044837820324717893788512252")
-  expect_code(checked("0123456789abcdef", 12), "hello", "68656c6c6facf0a0030232")
-  expect_code(checked("01", 2), "A", "0100000110")
+  expect_round_trip(checked(samples.decimal, 14), "hello", "044837820324717893788512252")
+  expect_round_trip(checked(samples.hex, 12), "hello", "68656c6c6facf0a0030232")
+  expect_round_trip(checked("01", 2), "A", "0100000110")
 }
 
 test "a check that's too short or too long is refused" {
@@ -118,8 +107,8 @@ test "a check that's too short or too long is refused" {
 }
 
 test "a refused check has a message that says why" {
-  message = checked(samples.decimal, 15).symbols() catch error { "{error}" }
-  expect message == "the number of check symbols can't be 15: this alphabet allows from 2 to 14"
+  expect message_for(samples.decimal, Options { check_symbols: 15 })
+    == "the number of check symbols can't be 15: this alphabet allows from 2 to 14"
 }
 
 test "wrong symbols, separators and limits are reported before the check" {
@@ -164,9 +153,7 @@ test "every wrong symbol and every swap is refused" {
   }
 }
 
-type Count = Int where 2 <= it <= 300
 type CheckSize = Int where 2 <= it <= 4
-type Width = Int where 1 <= it <= 12
 
 test "any stream has the model's check, and the predicted length" (
   count: Count,
@@ -177,16 +164,15 @@ test "any stream has the model's check, and the predicted length" (
 ) {
   symbols = samples.symbols(count)
   codec = Codec(symbols, Options { check_symbols, line_width: width })
-  var encoder = codec.encoder(), text = ""
-  for chunk in samples.cut(bytes, cuts) { text.add(encoder.push(chunk)) }
-  text.add(encoder.finish())
+  model = Model(symbols, 8, check_symbols)
+  text = encode_chunks(codec, samples.cut(bytes, cuts))
+  expect text == model.encode_in_lines(bytes, width, "\n")
 
-  unbroken = Model(symbols, 8, check_symbols).encode(bytes).char_list()
-  expect text == unbroken.chunks(width).map(line => Text.from_chars(line)).join("\n")
-  expect codec.symbol_count(bytes.size) == unbroken.size
+  symbol_count = model.encode(bytes).char_count()
+  expect codec.symbol_count(bytes.size) == symbol_count
   expect codec.encoded_length(bytes.size) == text.char_count()
   expect codec.max_encoded_size(bytes.size) >= text.size
-  if count <= 256 { expect codec.max_decoded_size(unbroken.size) == bytes.size }
+  if count <= 256 { expect codec.max_decoded_size(symbol_count) == bytes.size }
 }
 
 test "inputs of equal length keep their order with a check" (count: Count, pairs: List<(u8, u8)>) {
@@ -197,7 +183,7 @@ test "inputs of equal length keep their order with a check" (count: Count, pairs
 }
 
 test "two lines of 50 in hex can be swapped without a check of 2 noticing" {
-  codec = Codec("0123456789abcdef", Options { check_symbols: 2, line_width: 50 })
+  codec = Codec(samples.hex, Options { check_symbols: 2, line_width: 50 })
   alice = "Pay Alice 100 dollars.".pad_end(25)
   bob = "Pay Bob 999 dollars.".pad_end(25)
   lines = codec.encode(alice + bob).lines().map(line => "{line}")

@@ -2,8 +2,9 @@
 
 import anybase { Codec, Options, Positive }
 import random { Rng }
+import ./helpers { decode_by_byte, decode_chunks, encode_chunks }
 import ./model { Model, Outcome, other_form }
-import ./samples { decode_chunks }
+import ./samples
 
 // Characters that no generated alphabet has.
 const ignored = " \u{10fff0}"
@@ -97,13 +98,8 @@ fn Setup.damaged(self, text: Str, edit rng: Rng) -> List<u8> {
 // Checks one input, and then a damaged copy of its text, whose outcome it returns.
 fn Setup.check(self, size: Size, edit rng: Rng) -> Outcome {
   bytes = input(size, edit rng)
-  var encoder = @codec.encoder(), text = ""
-  for chunk in cut(bytes, edit rng) { text.add(encoder.push(chunk)) }
-  text.add(encoder.finish())
-
-  unbroken = @model.encode(bytes).char_list()
-  lines = unbroken.chunks(@line_width else unbroken.size + 1)
-  expect text == lines.map(line => Text.from_chars(line)).join(line_break)
+  text = encode_chunks(@codec, cut(bytes, edit rng))
+  expect text == @model.encode_in_lines(bytes, @line_width, line_break)
   expect @codec.encoded_length(size) == text.char_count()
   expect @codec.max_encoded_size(size) >= text.size
   expect decode_chunks(@codec, cut(text, edit rng)) == :bytes(bytes)
@@ -113,7 +109,7 @@ fn Setup.check(self, size: Size, edit rng: Rng) -> Outcome {
   outcome = @model.decode(damaged, @separators)
   expect decode_chunks(@codec, [damaged]) == outcome
   expect decode_chunks(@codec, cut(damaged, edit rng)) == outcome
-  expect decode_chunks(@codec, damaged.map(byte => [byte])) == outcome
+  expect decode_by_byte(@codec, damaged) == outcome
   if @model.ignore_case {
     expect decode_chunks(@codec, cut(@retyped(text, edit rng), edit rng)) == :bytes(bytes)
     retyped = @retyped(damaged, edit rng)
@@ -140,15 +136,16 @@ fn Setup.check_short_inputs(self, count: Size, edit rng: Rng) -> List<Outcome> {
   List.filled_by(count, _ => @check(rng.below(3 * @codec.block_bytes() + 2), edit rng))
 }
 
-type Count = Int where 2 <= it <= 5000
-type Limit = Int where 1 <= it <= 24
+// These go further than the other tests' `Count` and `Limit`.
+type WideCount = Int where 2 <= it <= 5000
+type WideLimit = Int where 1 <= it <= 24
 
-test "any text and its damage match the model" (count: Count, limit: Limit, seed: u64) {
+test "any text and its damage match the model" (count: WideCount, limit: WideLimit, seed: u64) {
   var rng = random.new(seed)
   _ = Setup(count, limit, edit rng).check_short_inputs(5, edit rng)
 }
 
-test "so do those of bit-packed alphabets and their neighbors" (limit: Limit, seed: u64) {
+test "so do those of bit-packed alphabets and their neighbors" (limit: WideLimit, seed: u64) {
   var rng = random.new(seed)
   count = max(2, (2 << rng.below(12)) + pick([0, 0, 0, -1, 1], edit rng))
   _ = Setup(count, limit, edit rng).check_short_inputs(5, edit rng)
@@ -184,15 +181,15 @@ fn Setup.with_check(count: Size, limit: Size, edit rng: Rng) -> Setup {
 }
 
 test "with a check, any text and its damage match the model" (
-  count: Count,
-  limit: Limit,
+  count: WideCount,
+  limit: WideLimit,
   seed: u64,
 ) {
   var rng = random.new(seed)
   _ = Setup.with_check(count, limit, edit rng).check_short_inputs(5, edit rng)
 }
 
-test "so do those whose check may be longer than a block" (limit: Limit, seed: u64) {
+test "so do those whose check may be longer than a block" (limit: WideLimit, seed: u64) {
   var rng = random.new(seed)
   count = pick([2, 3, 10, 16, 64, 256, 257], edit rng)
   _ = Setup.with_check(count, limit, edit rng).check_short_inputs(5, edit rng)
@@ -236,7 +233,7 @@ fn Setup.ignoring_case(limit: Size, edit rng: Rng) -> Setup {
   Setup.of(symbols, limit, edit rng, check_symbols, ignore_case: true)
 }
 
-test "with case ignored, any text and its damage match the model" (limit: Limit, seed: u64) {
+test "with case ignored, any text and its damage match the model" (limit: WideLimit, seed: u64) {
   var rng = random.new(seed)
   _ = Setup.ignoring_case(limit, edit rng).check_short_inputs(5, edit rng)
 }

@@ -1,11 +1,9 @@
 import anybase { Codec, DecodeError, Options }
+import ./helpers { decode_by_byte, decode_chunks }
 import ./model { Model }
-import ./samples { decode_chunks }
+import ./samples { Count, Limit }
 
 fn pairs_of_bytes() -> Codec { Codec(samples.decimal, Options { max_block_bytes: 2 }) }
-
-type Count = Int where 2 <= it <= 300
-type Limit = Int where 1 <= it <= 20
 
 test "any bytes come back from any stream" (
   count: Count,
@@ -110,7 +108,7 @@ test "damaged text is refused or is an encoding, however it's cut" (
   outcome = decode_chunks(codec, [text])
   expect outcome == Model("aé€😀z", limit).decode(text, "")
   expect decode_chunks(codec, samples.cut(text, cuts)) == outcome
-  expect decode_chunks(codec, text.map(byte => [byte])) == outcome
+  expect decode_by_byte(codec, text) == outcome
   if outcome is :bytes(bytes) { expect codec.encode(bytes).bytes == text }
 }
 

@@ -1,7 +1,8 @@
 import anybase { Codec, Options }
 import codec
+import ./helpers { encode_chunks }
 import ./model { Model }
-import ./samples
+import ./samples { Count, Limit }
 
 test "decimal digits, worked by hand" {
   digits = Codec(samples.decimal, Options { max_block_bytes: 2 })
@@ -22,7 +23,7 @@ test "the examples of RFC 4648 and Z85" {
 }
 
 test "base 16 and base 64 are the standard library's, without padding" (bytes: List<u8>) {
-  expect Codec("0123456789abcdef").encode(bytes) == codec.hex(bytes)
+  expect Codec(samples.hex).encode(bytes) == codec.hex(bytes)
   expect Codec(samples.base64).encode(bytes) == codec.base64(bytes).trim_end_chars("=")
 }
 
@@ -45,14 +46,10 @@ test "a stream can be dropped without `finish`, and loses its ending" {
   expect decoder.push(digits.encode("hello, world")) == "hello, ".bytes
 }
 
-type Count = Int where 2 <= it <= 300
-type Limit = Int where 1 <= it <= 20
-
 test "any stream matches the model" (count: Count, limit: Limit, bytes: List<u8>, cuts: List<u8>) {
   symbols = samples.symbols(count)
-  var encoder = Codec(symbols, Options { max_block_bytes: limit }).encoder(), text = ""
-  for chunk in samples.cut(bytes, cuts) { text.add(encoder.push(chunk)) }
-  expect text + encoder.finish() == Model(symbols, limit).encode(bytes)
+  text = encode_chunks(Codec(symbols, Options { max_block_bytes: limit }), samples.cut(bytes, cuts))
+  expect text == Model(symbols, limit).encode(bytes)
 }
 
 test "every length matches the model in a large alphabet" {

@@ -27,7 +27,7 @@ test "a block can be wider than a piece" {
 }
 
 test "base 16 is made at once, however high the limit" {
-  codec = Codec("0123456789abcdef", Options { max_block_bytes: 1 << 20 })
+  codec = Codec(samples.hex, Options { max_block_bytes: 1 << 20 })
   expect codec.encode([1, 255]) == "01ff"
 }
 

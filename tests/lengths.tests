@@ -1,5 +1,5 @@
 import anybase { Codec, Options, TooLong }
-import ./samples
+import ./samples { Count, Limit }
 
 test "lengths, worked by hand" {
   codec = Codec(samples.base64, Options { line_width: 76, line_break: "\r\n" })
@@ -8,9 +8,6 @@ test "lengths, worked by hand" {
   expect [0, 1, 2, 3, 4, 5].map(symbols => codec.max_decoded_size(symbols))
     == [0, none, 1, 2, 3, none]
 }
-
-type Count = Int where 2 <= it <= 300
-type Limit = Int where 1 <= it <= 20
 
 test "the predictions match any real text" (
   count: Count,

@@ -1,31 +1,19 @@
-import anybase { AlphabetError, Codec, DecodeError, LimitTooLarge, Options, Problem }
-import ./samples { decode_chunks }
-
-const hex = "0123456789ABCDEF"
+import anybase { AlphabetError, Codec, LimitTooLarge, Options }
+import ./helpers { expect_bytes, expect_error }
+import ./samples { capital_hex }
 
 fn any_case(symbols: Str, options: Options = Options {}) -> Codec {
   Codec(symbols, Options { ..options, ignore_case: true })
 }
 
-fn expect_bytes(codec: Codec, text: Str, bytes: [u8]) {
-  expect codec.decode(text) == bytes
-  expect decode_chunks(codec, text.bytes.map(byte => [byte])) == :bytes(bytes)
-}
-
-fn expect_error(codec: Codec, text: Str, problem: Problem, offset: Int) {
-  error = DecodeError { offset, problem }
-  expect codec.decode(text) fails error
-  expect decode_chunks(codec, text.bytes.map(byte => [byte])) == :error(error)
-}
-
 test "capital symbols are read in either case, but only if that's asked for" {
-  expect any_case(hex).encode("hello") == "68656C6C6F"
-  expect_bytes(any_case(hex), each("68656C6C6F", "68656c6c6f", "68656c6C6f"), "hello")
-  expect_error(Codec(hex), "68656c6c6f", :unknown_symbol('c'), 5)
+  expect any_case(capital_hex).encode("hello") == "68656C6C6F"
+  expect_bytes(any_case(capital_hex), each("68656C6C6F", "68656c6c6f", "68656c6C6f"), "hello")
+  expect_error(Codec(capital_hex), "68656c6c6f", :unknown_symbol('c'), 5)
 }
 
 test "so are small ones" {
-  codec = any_case("0123456789abcdef")
+  codec = any_case(samples.hex)
   expect codec.encode("hello") == "68656c6c6f"
   expect_bytes(codec, "68656C6C6F", "hello")
 }
@@ -60,10 +48,10 @@ test "the characters on either side of the letters have none" {
 }
 
 test "a separator is skipped only as it was given" {
-  codec = any_case(hex, Options { ignored: "h" })
+  codec = any_case(capital_hex, Options { ignored: "h" })
   expect_bytes(codec, "6fh", [111])
   expect_error(codec, "6FH", :unknown_symbol('H'), 2)
-  expect_bytes(any_case(hex, Options { ignored: "hH" }), "6fhH", [111])
+  expect_bytes(any_case(capital_hex, Options { ignored: "hH" }), "6fhH", [111])
 }
 
 test "an alphabet may mix cases, and is written and sorted as it was given" {
@@ -88,7 +76,7 @@ test "case can't be ignored if it tells two symbols apart" {
 }
 
 test "or if it tells a separator from a symbol" {
-  expect any_case(hex, Options { ignored: " f" }) fails :separator_is_other_case('f')
+  expect any_case(capital_hex, Options { ignored: " f" }) fails :separator_is_other_case('f')
   expect any_case("0x", Options { line_width: 4, line_break: "X" }) fails :separator_is_other_case(
     'X'
   )
@@ -96,8 +84,8 @@ test "or if it tells a separator from a symbol" {
     == "case can't be ignored: the separator 'f' (U+0066) is a symbol in its other case"
 
   // Without lines, a break isn't a separator.
-  expect_bytes(any_case(hex, Options { line_break: "f" }), "6f", [111])
-  expect_bytes(Codec(hex, Options { ignored: "f" }), "6fF", [111])
+  expect_bytes(any_case(capital_hex, Options { line_break: "f" }), "6f", [111])
+  expect_bytes(Codec(capital_hex, Options { ignored: "f" }), "6fF", [111])
 }
 
 test "a clash of cases comes after the alphabet's other errors, and before the rest" {

@@ -1,4 +1,5 @@
 import anybase { Codec, LimitTooLarge, Options, Positive }
+import ./helpers { message_for }
 import ./samples { ideographs }
 
 test "the largest limit gets the best block within it" {
@@ -9,15 +10,12 @@ test "the largest limit gets the best block within it" {
 
 test "a huge limit is refused, with a message that says why" {
   limit = each(10_001, 1_000_000, Int.max_value())
-  message = Codec(samples.decimal, Options { max_block_bytes: limit }).symbols() catch error {
-    "{error}"
-  }
-
+  message = message_for(samples.decimal, Options { max_block_bytes: limit })
   expect message.contains("{limit} bytes") and message.contains("at most 10000")
 }
 
 test "base 16 accepts the largest Int as its limit" {
-  codec = Codec("0123456789abcdef", Options { max_block_bytes: Int.max_value() })
+  codec = Codec(samples.hex, Options { max_block_bytes: Int.max_value() })
   expect (codec.block_bytes(), codec.block_symbols()) == (1, 2)
   expect codec.encode("hello") == "68656c6c6f"
 }

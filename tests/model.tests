@@ -69,6 +69,12 @@ pub fn Model.encode(self, bytes: [u8]) -> Text {
   text + @check_for(text)
 }
 
+pub fn Model.encode_in_lines(self, bytes: [u8], width: Int?, line_break: Str) -> Text {
+  text = @encode(bytes)
+  lines = text.char_list().chunks(width else return text)
+  lines.map(line => Text.from_chars(line)).join(line_break)
+}
+
 // The check is what has to be added to a check of zeros, to reach the next remainder of 2.
 fn Model.check_for(self, text: Str) -> Text {
   if @check == 0 { return "" }

@@ -2,14 +2,8 @@
 // them.
 
 import anybase { CheckOutOfRange, Codec, LimitTooLarge, LimitTooSmall, Options, WidthTooSmall }
-import ./samples { decimal }
-
-const hex = "0123456789abcdef"
-
-fn message_for(symbols: Str, options: Options) -> Text {
-  _ = Codec(symbols, options) catch error { return "{error}" }
-  "accepted"
-}
+import ./helpers { message_for }
+import ./samples { decimal, hex }
 
 fn numbers(max_block_bytes: Int, check_symbols: Int, line_width: Int) -> Options {
   Options { max_block_bytes, check_symbols, line_width }

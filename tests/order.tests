@@ -1,5 +1,5 @@
 import anybase { Codec, Options }
-import ./samples
+import ./samples { Count, Limit }
 
 test "the symbols are sorted only when that's asked for" {
   given = Codec("bAa9")
@@ -44,9 +44,6 @@ test "inputs of different lengths may not keep their order" {
   expect codec.encode([0, 255]) == "00255"
   expect codec.encode([1]) == "001"
 }
-
-type Count = Int where 2 <= it <= 300
-type Limit = Int where 1 <= it <= 20
 
 test "inputs of equal length keep their order" (
   count: Count,

@@ -1,10 +1,15 @@
 // Alphabets and inputs that the other tests share.
 
-import anybase { Codec }
 import random
-import ./model { Outcome }
+
+// What generated tests draw: the size of an alphabet, a block limit and a line width.
+pub type Count = Int where 2 <= it <= 300
+pub type Limit = Int where 1 <= it <= 20
+pub type Width = Int where 1 <= it <= 12
 
 pub const decimal = "0123456789"
+pub const hex = "0123456789abcdef"
+pub const capital_hex = "0123456789ABCDEF"
 pub const crockford = "0123456789ABCDEFGHJKMNPQRSTVWXYZ"
 pub const base32 = "ABCDEFGHIJKLMNOPQRSTUVWXYZ234567"
 pub const base64 = "ABCDEFGHIJKLMNOPQRSTUVWXYZabcdefghijklmnopqrstuvwxyz0123456789+/"
@@ -40,14 +45,4 @@ pub fn cut(input: [u8], sizes: [u8]) -> List<List<u8>> {
 
   chunks.push(copy input[at..])
   chunks
-}
-
-pub fn decode_chunks(codec: Codec, chunks: [List<u8>]) -> Outcome {
-  {
-    var decoder = codec.decoder(), bytes = List<u8>()
-    for chunk in chunks { bytes.append(decoder.push(chunk)) }
-    Outcome.bytes(bytes + decoder.finish())
-  } catch error {
-    :error(error)
-  }
 }

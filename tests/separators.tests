@@ -1,8 +1,7 @@
 import anybase { Codec, DecodeError, Options }
+import ./helpers { encode_chunks }
 import ./model { Model }
-import ./samples
-
-const hex = "0123456789abcdef"
+import ./samples { Count, Width, hex }
 
 test "breaks go between lines, and not after the last" {
   codec = Codec(hex, Options { line_width: 4 })
@@ -41,9 +40,6 @@ test "an offset counts separators, and points at a block's first symbol" {
   expect codec.decode("-0{gap}0{gap}") fails DecodeError { offset: 1, problem: :impossible_length }
 }
 
-type Count = Int where 2 <= it <= 300
-type Width = Int where 1 <= it <= 12
-
 test "any stream has the model's symbols in full lines" (
   count: Count,
   width: Width,
@@ -52,11 +48,7 @@ test "any stream has the model's symbols in full lines" (
 ) {
   symbols = samples.symbols(count)
   codec = Codec(symbols, Options { line_width: width, line_break: "\r\n" })
-  var encoder = codec.encoder(), text = ""
-  for chunk in samples.cut(bytes, cuts) { text.add(encoder.push(chunk)) }
-  text.add(encoder.finish())
-
-  unbroken = Model(symbols, 8).encode(bytes).char_list()
-  expect text == unbroken.chunks(width).map(line => Text.from_chars(line)).join("\r\n")
+  text = encode_chunks(codec, samples.cut(bytes, cuts))
+  expect text == Model(symbols, 8).encode_in_lines(bytes, width, "\r\n")
   expect codec.decode(text) == bytes
 }

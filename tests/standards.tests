@@ -2,7 +2,7 @@
 // doesn't.
 
 import anybase { Codec, DecodeError, Options }
-import ./samples { base32, base64, z85 }
+import ./samples { base32, base64, capital_hex, z85 }
 
 fn limited(symbols: Str, max_block_bytes: Int) -> Codec {
   Codec(symbols, Options { max_block_bytes })
@@ -58,7 +58,7 @@ test "each standard holds at just the limits that README.md gives" {
     expect (limited(z85, limit).encode(bytes) == plain_z85(bytes)) == (4 <= limit <= 136)
   }
 
-  for (symbols, least) in [("0123456789ABCDEF", 1), (base32, 5), (base64, 3)] {
+  for (symbols, least) in [(capital_hex, 1), (base32, 5), (base64, 3)] {
     for limit in List.filled_by(20, i => i + 1) + [10_000, Int.max_value()] {
       is_standard = limited(symbols, limit).encode(bytes) == rfc_4648(symbols, bytes)
       expect is_standard == (limit >= least)
