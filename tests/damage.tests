@@ -27,7 +27,10 @@ const broken: List<List<u8>> = [
 data Setup { codec: Codec, model: Model, line_width: Positive?, separators: Text }
 
 // The alphabet is shuffled. It starts in ASCII, or just before its characters get wider.
-fn Setup.new(count: Size, limit: Size, edit rng: Rng, check_symbols: Positive? = none) -> Setup {
+fn Setup.new(count: Size, limit: Size, has_check: Bool, edit rng: Rng) -> Setup {
+  // The model is slow to find a large prime, so a check has at most 2^32 values.
+  longest_check = max(2, 32 / count.bit_width())
+  check_symbols: Positive? = if has_check { 2 + rng.below(longest_check - 1) } else { none }
   skipped = pick([0, 0, 90, 2010, 63_450], edit rng)
   var symbols = List.filled_by(count, i => samples.symbol(skipped + i))
   rng.shuffle(edit symbols)
@@ -95,8 +98,9 @@ fn Setup.damaged(self, text: Str, edit rng: Rng) -> List<u8> {
   parts.flat_map(part => part)
 }
 
-// Checks one input, and then a damaged copy of its text, whose outcome it returns.
-fn Setup.check(self, size: Size, edit rng: Rng) -> Outcome {
+// Compares the codec with the model on one input, and then on a damaged copy of its text, whose
+// outcome it returns.
+fn Setup.compare(self, size: Size, edit rng: Rng) -> Outcome {
   bytes = input(size, edit rng)
   text = encode_chunks(@codec, cut(bytes, edit rng))
   expect text == @model.encode_in_lines(bytes, @line_width, line_break)
@@ -132,8 +136,8 @@ fn Setup.retyped(self, text: [u8], edit rng: Rng) -> List<u8> {
   typed
 }
 
-fn Setup.check_short_inputs(self, count: Size, edit rng: Rng) -> List<Outcome> {
-  List.filled_by(count, _ => @check(rng.below(3 * @codec.block_bytes() + 2), edit rng))
+fn Setup.compare_short_inputs(self, count: Size, edit rng: Rng) -> List<Outcome> {
+  List.filled_by(count, _ => @compare(rng.below(3 * @codec.block_bytes() + 2), edit rng))
 }
 
 // These go further than the other tests' `Count` and `Limit`.
@@ -141,83 +145,62 @@ type WideCount = Int where 2 <= it <= 5000
 type WideLimit = Int where 1 <= it <= 24
 
 test "any text and its damage match the model" (count: WideCount, limit: WideLimit, seed: u64) {
-  var rng = random.new(seed)
-  _ = Setup(count, limit, edit rng).check_short_inputs(5, edit rng)
+  for has_check in [false, true] {
+    var rng = random.new(seed)
+    _ = Setup(count, limit, has_check, edit rng).compare_short_inputs(5, edit rng)
+  }
 }
 
-test "so do those of bit-packed alphabets and their neighbors" (limit: WideLimit, seed: u64) {
-  var rng = random.new(seed)
-  count = max(2, (2 << rng.below(12)) + pick([0, 0, 0, -1, 1], edit rng))
-  _ = Setup(count, limit, edit rng).check_short_inputs(5, edit rng)
-}
-
-test "so do those of alphabets so large that most lengths share a width" {
-  set_time_limit(120s)
-  count = each(0xffff, 0x1_0000, 0x1_00ff, 0x1_0100, 300_000)
-  var rng = random.new(u64(count))
-  _ = Setup(count, each(2, 9), edit rng).check_short_inputs(200, edit rng)
-}
-
-test "so do texts of several pieces" {
-  set_time_limit(120s)
-  count = each(10, 64, 2048)
-  var rng = random.new(u64(count))
-  for _ in 0..4 { _ = Setup(count, 8, edit rng).check(4000, edit rng) }
-}
-
-test "the damage leads to every problem, and sometimes to other bytes" {
-  var rng = random.new(1)
-  outcomes = Setup(each(10, 64), 8, edit rng).check_short_inputs(200, edit rng)
-  problems = outcomes.filter_map(outcome => if outcome is :error(e) { e.problem } else { none })
-  expect problems.size < outcomes.size
-  expect problems.has(:not_utf8) and problems.any(problem => problem is :unknown_symbol(_))
-  expect problems.has(:impossible_block) and problems.has(:impossible_length)
-}
-
-// The model is slow to find a large prime, so the check has at most 2^32 values.
-fn Setup.with_check(count: Size, limit: Size, edit rng: Rng) -> Setup {
-  longest = max(2, 32 / count.bit_width())
-  Setup(count, limit, edit rng, 2 + rng.below(longest - 1))
-}
-
-test "with a check, any text and its damage match the model" (
-  count: WideCount,
+test "damage matches the model in bit-packed alphabets and their neighbors" (
   limit: WideLimit,
   seed: u64,
 ) {
   var rng = random.new(seed)
-  _ = Setup.with_check(count, limit, edit rng).check_short_inputs(5, edit rng)
+  count = max(2, (2 << rng.below(12)) + pick([0, 0, 0, -1, 1], edit rng))
+  _ = Setup(count, limit, has_check: false, edit rng).compare_short_inputs(5, edit rng)
 }
 
-test "so do those whose check may be longer than a block" (limit: WideLimit, seed: u64) {
+test "damage matches the model where a check may be longer than a block" (
+  limit: WideLimit,
+  seed: u64,
+) {
   var rng = random.new(seed)
   count = pick([2, 3, 10, 16, 64, 256, 257], edit rng)
-  _ = Setup.with_check(count, limit, edit rng).check_short_inputs(5, edit rng)
+  _ = Setup(count, limit, has_check: true, edit rng).compare_short_inputs(5, edit rng)
 }
 
-test "so do those whose check follows endings that share a width" {
+test "damage matches the model in alphabets so large that lengths share a width" {
   set_time_limit(120s)
-  count = each(4096, 0x1_0100)
+  has_check = each(false, true)
+  count = if has_check {
+    each(4096, 0x1_0100)
+  } else {
+    each(0xffff, 0x1_0000, 0x1_00ff, 0x1_0100, 300_000)
+  }
+
   var rng = random.new(u64(count))
-  _ = Setup.with_check(count, each(2, 9), edit rng).check_short_inputs(200, edit rng)
+  _ = Setup(count, each(2, 9), has_check, edit rng).compare_short_inputs(200, edit rng)
 }
 
-test "so do checked texts of several pieces" {
+test "damage matches the model in texts of several pieces" {
   set_time_limit(120s)
+  has_check = each(false, true)
   count = each(10, 64, 2048)
   var rng = random.new(u64(count))
   for _ in 0..4 {
-    _ = Setup.with_check(count, 8, edit rng).check(4000, edit rng)
+    _ = Setup(count, 8, has_check, edit rng).compare(4000, edit rng)
   }
 }
 
-test "with a check, the damage leads to every problem" {
+test "the damage leads to every problem, and without a check sometimes to other bytes" {
+  has_check = each(false, true)
   var rng = random.new(1)
-  outcomes = Setup.with_check(each(10, 64), 8, edit rng).check_short_inputs(200, edit rng)
+  outcomes = Setup(each(10, 64), 8, has_check, edit rng).compare_short_inputs(200, edit rng)
   problems = outcomes.filter_map(outcome => if outcome is :error(e) { e.problem } else { none })
   expect problems.has(:not_utf8) and problems.any(problem => problem is :unknown_symbol(_))
   expect problems.has(:impossible_block) and problems.has(:impossible_length)
-  expect problems.has(:wrong_check)
+  expect problems.has(:wrong_check) == has_check
+  expect has_check or problems.size < outcomes.size
 }
 
 // The alphabet has some of the letters, each in either form, among characters that have no other.
@@ -235,13 +218,13 @@ fn Setup.ignoring_case(limit: Size, edit rng: Rng) -> Setup {
 
 test "with case ignored, any text and its damage match the model" (limit: WideLimit, seed: u64) {
   var rng = random.new(seed)
-  _ = Setup.ignoring_case(limit, edit rng).check_short_inputs(5, edit rng)
+  _ = Setup.ignoring_case(limit, edit rng).compare_short_inputs(5, edit rng)
 }
 
-test "so do texts of several pieces in mixed case" {
+test "with case ignored, damage matches the model in texts of several pieces" {
   set_time_limit(120s)
   var rng = random.new(1)
-  for _ in 0..6 { _ = Setup.ignoring_case(8, edit rng).check(4000, edit rng) }
+  for _ in 0..6 { _ = Setup.ignoring_case(8, edit rng).compare(4000, edit rng) }
 }
 
 test "with case ignored, every character up to U+017F is read as the model reads it" (seed: u64) {

@@ -31,7 +31,7 @@ test "base 16 is made at once, however high the limit" {
   expect codec.encode([1, 255]) == "01ff"
 }
 
-test "so is any alphabet that can waste nothing, and it gets the model's block" (limit: Positive) {
+test "any alphabet that can waste nothing gets the model's block at once" (limit: Positive) {
   for bits in 1..=8 {
     symbols = samples.symbols(1 << bits)
     for max_block_bytes in [limit, Int.max_value()] {

@@ -12,7 +12,7 @@ test "capital symbols are read in either case, but only if that's asked for" {
   expect_error(Codec(capital_hex), "68656c6c6f", :unknown_symbol('c'), 5)
 }
 
-test "so are small ones" {
+test "small symbols are read in either case" {
   codec = any_case(samples.hex)
   expect codec.encode("hello") == "68656c6c6f"
   expect_bytes(codec, "68656C6C6F", "hello")
@@ -75,7 +75,7 @@ test "case can't be ignored if it tells two symbols apart" {
     == "case can't be ignored: the alphabet has 'A' (U+0041) in both cases"
 }
 
-test "or if it tells a separator from a symbol" {
+test "case can't be ignored if it tells a separator from a symbol" {
   expect any_case(capital_hex, Options { ignored: " f" }) fails :separator_is_other_case('f')
   expect any_case("0x", Options { line_width: 4, line_break: "X" }) fails :separator_is_other_case(
     'X'
