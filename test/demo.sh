@@ -26,69 +26,70 @@ base64 < "$work/input" | tr -d = | cmp - "$work/text"
 round_trip --wrap 76 ABCDEFGHIJKLMNOPQRSTUVWXYZ234567
 base32 < "$work/input" | tr -d = | cmp - "$work/text"
 
+# Runs the demo on standard input with the remaining arguments. It has to exit with the given code,
+# and say just the given line on standard error.
+fails() {
+  code=$1 message=$2
+  shift 2
+  status=0
+  timeout 10 "$demo" "$@" > "$work/output" 2> "$work/error" || status=$?
+  if [ "$status" != "$code" ] || [ "$(cat "$work/error")" != "$message" ]; then
+    echo "demo $* should exit with $code and say: $message"
+    echo "It exited with $status and said: $(cat "$work/error")"
+    exit 1
+  fi
+}
+
+# The same, and it has to fail before it writes anything.
+refuses() {
+  fails "$@"
+  test ! -s "$work/output" || { echo "demo wrote something before it said: $2"; exit 1; }
+}
+
 # A bad character at the very end is found, and located.
 size=$(wc -c < "$work/text")
 printf '!' >> "$work/text"
-status=0
-"$demo" --decode ABCDEFGHIJKLMNOPQRSTUVWXYZ234567 < "$work/text" > /dev/null 2> "$work/error" || status=$?
-test "$status" = 1
-grep -qF "'!' (U+0021) at byte $size isn't in the alphabet" "$work/error"
+fails 1 "error: '!' (U+0021) at byte $size isn't in the alphabet" \
+  --decode ABCDEFGHIJKLMNOPQRSTUVWXYZ234567 < "$work/text"
 
-# A huge limit is refused before anything is written.
-status=0
-printf hello | timeout 10 "$demo" --block 1000000 0123456789 > "$work/text" 2> "$work/error" || status=$?
-test "$status" = 1
-test ! -s "$work/text"
-grep -q "a block limit of 1000000 bytes is too large: this alphabet allows at most 10000\b" "$work/error"
+# A huge limit is refused.
+printf hello | refuses 1 \
+  "error: a block limit of 1000000 bytes is too large: this alphabet allows at most 10000" \
+  --block 1000000 0123456789
 
 # A check ends the text, and a wrong digit is refused.
+mismatch="doesn't match: the mistake may be anywhere in the text"
 test "$(printf hello | "$demo" --check 2 0123456789)" = 044837820324780
-status=0
-printf 044839820324780 | "$demo" --decode --check 2 0123456789 > /dev/null 2> "$work/error" || status=$?
-test "$status" = 1
-grep -qF "the check at byte 13 doesn't match: the mistake may be anywhere in the text" "$work/error"
+printf 044839820324780 | fails 1 "error: the check at byte 13 $mismatch" --decode --check 2 0123456789
 
-# So is one near the start of a long text, where it's found only at the end.
-"$demo" --check 12 0123456789abcdef < "$work/input" > "$work/text"
-status=0
-sed 's/^0/1/' "$work/text" | "$demo" --decode --check 12 0123456789abcdef > /dev/null 2> "$work/error" || status=$?
-test "$status" = 1
-grep -qF "the check at byte $(($(wc -c < "$work/input") * 2)) doesn't match" "$work/error"
+# A wrong digit near the start of a long text is found only at the end.
+"$demo" --check 12 0123456789abcdef < "$work/input" | sed 's/^0/1/' > "$work/text"
+fails 1 "error: the check at byte $(($(wc -c < "$work/input") * 2)) $mismatch" \
+  --decode --check 12 0123456789abcdef < "$work/text"
 
-# A huge check is refused before anything is written.
-status=0
-printf hello | timeout 10 "$demo" --check 9223372036854775807 0123456789 > "$work/text" 2> "$work/error" || status=$?
-test "$status" = 1
-test ! -s "$work/text"
-grep -q "check symbols can't be 9223372036854775807: this alphabet allows from 2 to 14\b" "$work/error"
+# A huge check is refused.
+printf hello | refuses 1 \
+  "error: the number of check symbols can't be 9223372036854775807: this alphabet allows from 2 to 14" \
+  --check 9223372036854775807 0123456789
 
 # A code in the other case is read only if that's asked for.
 crockford=0123456789ABCDEFGHJKMNPQRSTVWXYZ
 printf d1jprv3fh1 | "$demo" --decode --ignore-case --check 2 $crockford > "$work/text"
 printf hello | cmp - "$work/text"
-status=0
-printf d1jprv3fh1 | "$demo" --decode --check 2 $crockford > /dev/null 2> "$work/error" || status=$?
-test "$status" = 1
-grep -qF "'d' (U+0064) at byte 0 isn't in the alphabet" "$work/error"
+printf d1jprv3fh1 | fails 1 "error: 'd' (U+0064) at byte 0 isn't in the alphabet" \
+  --decode --check 2 $crockford
 
 # The option changes no encoded text, and a long stream may mix the cases.
 "$demo" --check 4 --wrap 76 $crockford < "$work/input" > "$work/text"
 "$demo" --ignore-case --check 4 --wrap 76 $crockford < "$work/input" | cmp - "$work/text"
 tr A-M a-m < "$work/text" | "$demo" --decode --ignore-case --check 4 $crockford | cmp - "$work/input"
 
-# An alphabet that has a letter in both cases is refused before anything is written.
-status=0
-printf hello | "$demo" --ignore-case 01aA > "$work/text" 2> "$work/error" || status=$?
-test "$status" = 1
-test ! -s "$work/text"
-grep -qF "case can't be ignored: the alphabet has 'a' (U+0061) in both cases" "$work/error"
+# An alphabet that has a letter in both cases is refused.
+printf hello | refuses 1 "error: case can't be ignored: the alphabet has 'a' (U+0061) in both cases" \
+  --ignore-case 01aA
 
-# So is one that isn't UTF-8. This ends with the lone byte c9.
-status=0
-printf '\257' | "$demo" "$(printf '0123456789ABCDE\311')" > "$work/text" 2> "$work/error" || status=$?
-test "$status" = 1 || { echo "an alphabet that isn't UTF-8 gave $status"; exit 1; }
-test ! -s "$work/text"
-grep -qF "the alphabet isn't UTF-8" "$work/error"
+# An alphabet that isn't UTF-8 is refused. This one ends with the lone byte c9.
+printf '\257' | refuses 1 "error: the alphabet isn't UTF-8" "$(printf '0123456789ABCDE\311')"
 
 # U+10FEC9, which stands for that byte in a program's arguments, is a symbol like any other.
 private=$(printf '\364\217\273\211')
