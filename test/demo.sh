@@ -67,10 +67,17 @@ printf 044839820324780 | fails 1 "error: the check at byte 13 $mismatch" --decod
 fails 1 "error: the check at byte $(($(wc -c < "$work/input") * 2)) $mismatch" \
   --decode --check 12 0123456789abcdef < "$work/text"
 
-# A huge check is refused.
-printf hello | refuses 1 \
-  "error: the number of check symbols can't be 9223372036854775807: this alphabet allows from 2 to 14" \
-  --check 9223372036854775807 0123456789
+# A check that's too short or too long is refused.
+for count in 1 9223372036854775807; do
+  printf hello | refuses 1 \
+    "error: the number of check symbols can't be $count: this alphabet allows from 2 to 14" \
+    --check $count 0123456789
+done
+
+# A number below 1 is a wrong command line, even if the alphabet is wrong too.
+for option in --block --wrap --check; do
+  printf hello | refuses 2 "demo: $option must be at least 1 (see --help)" $option 0 001
+done
 
 # A code in the other case is read only if that's asked for.
 crockford=0123456789ABCDEFGHJKMNPQRSTVWXYZ
@@ -97,3 +104,12 @@ printf '\257' > "$work/byte"
 "$demo" "0123456789ABCDE$private" < "$work/byte" > "$work/text"
 printf 'A%s\n' "$private" | cmp - "$work/text"
 "$demo" --decode "0123456789ABCDE$private" < "$work/text" | cmp - "$work/byte"
+
+# An alphabet that begins with a dash follows `--`. A text ends with a newline, even if it's empty,
+# and decoding skips CR and LF.
+printf A | "$demo" -- -+ > "$work/text"
+printf '%s\n' -+-----+ | cmp - "$work/text"
+printf '%s\r\n' -+--- --+ | "$demo" --decode -- -+ > "$work/text"
+printf A | cmp - "$work/text"
+"$demo" 01 < /dev/null > "$work/text"
+echo | cmp - "$work/text"

@@ -1,6 +1,6 @@
 import anybase { CheckOutOfRange, Codec, DecodeError, LimitTooLarge, Options, Positive }
 import ./helpers { decode_chunks, encode_chunks, expect_error, expect_round_trip, message_for }
-import ./model { Model }
+import ./model { Model, Outcome }
 import ./samples { Count, Width }
 
 fn checked(symbols: Str, check_symbols: Positive) -> Codec {
@@ -72,6 +72,28 @@ test "offsets count the separators among the held symbols, across pieces" {
   gap = "—".repeat(each(1, 3000))
   expect_error(codec, "003{gap}9{gap}7{gap}", :wrong_check, 3 + gap.size)
   expect_error(codec, "{gap}2{gap}5{gap}6{gap}0{gap}0", :impossible_block, gap.size)
+}
+
+fn expect_however_cut(codec: Codec, text: [u8], outcome: Outcome) {
+  for second in 0..=text.size {
+    for first in 0..=second {
+      chunks = [copy text[..first], copy text[first..second], copy text[second..]]
+      expect decode_chunks(codec, chunks) == outcome
+    }
+  }
+}
+
+test "a check that's longer than a block is read and located alike in any three chunks" {
+  codec = Codec("aé€😀z", Options { max_block_bytes: 1, check_symbols: 6, ignored: "—" })
+  expect codec.block_symbols() == 4
+  expect codec.encode([1, 255]) == "aaaé€aéa😀aa€😀é"
+  expect_however_cut(codec, "aaa—é€aéa😀—aa€😀é", :bytes([1, 255]))
+
+  bad_block = DecodeError { offset: 8, problem: :impossible_block }
+  expect_however_cut(codec, "aaa—ézaéa😀—aa€😀é", :error(bad_block))
+
+  bad_check = DecodeError { offset: 15, problem: :wrong_check }
+  expect_however_cut(codec, "aaa—é€aéa😀—aa€😀a", :error(bad_check))
 }
 
 test "predictions count the check" {

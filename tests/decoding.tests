@@ -78,6 +78,17 @@ test "a decoder that has failed stays failed" {
   expect decoder.finish() fails DecodeError { offset: 2, .. }
 }
 
+test "a bad block, a bad length and bad UTF-8 each have a message that says where" {
+  expect decoding_message("0000065536") == "no input gives the block at byte 5"
+  expect decoding_message("000000000") == "the last block, at byte 5, has an impossible length"
+  expect decoding_message([0x30, 0xff]) == "the text isn't UTF-8 at byte 1"
+}
+
+fn decoding_message(text: [u8]) -> Text {
+  _ = pairs_of_bytes().decode(text) catch error { return "{error}" }
+  "accepted"
+}
+
 test "an error's message shows a character that can't be seen" {
   error = DecodeError { offset: 3, problem: :unknown_symbol('\t') }
   expect "{error}" == "U+0009 at byte 3 isn't in the alphabet"

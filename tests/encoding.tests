@@ -1,6 +1,6 @@
 import anybase { Codec, Options }
 import codec
-import ./helpers { encode_chunks }
+import ./helpers { encode_chunks, message_for }
 import ./model { Model }
 import ./samples { Count, Limit }
 
@@ -31,6 +31,13 @@ test "an alphabet that can't work is refused" {
   expect Codec("") fails :too_few_symbols
   expect Codec("é") fails :too_few_symbols
   expect Codec("abcb") fails :repeated_symbol('b')
+}
+
+test "a refused alphabet has a message that says why" {
+  expect message_for("a") == "an alphabet needs at least two symbols"
+  expect message_for("abcb") == "the alphabet has 'b' (U+0062) more than once"
+  expect message_for("ab ", Options { ignored: " " })
+    == "U+0020 can't be both a symbol and a separator"
 }
 
 test "each code point of an emoji is a symbol" {

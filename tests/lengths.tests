@@ -56,4 +56,5 @@ test "the largest sizes are counted or refused, and never wrap" {
   expect Codec("01").max_decoded_size(largest) == 1 << 53
   spaced = Codec("01", Options { line_width: 1, line_break: " ".repeat(16) })
   expect spaced.encoded_length(largest) fails TooLong {}
+  expect "{TooLong {}}" == "the text would be too long to count"
 }

@@ -67,6 +67,15 @@ test "an alphabet may mix cases, and is written and sorted as it was given" {
   expect_bytes(codec, each(text, text.lower_ascii(), text.upper_ascii()), bytes)
 }
 
+test "case is ignored in a sorted, checked text whose break is several characters" {
+  codec =
+    any_case("zéB7", Options { sortable: true, check_symbols: 2, line_width: 3, line_break: " · " })
+  expect codec.symbols() == "7Bzé"
+  expect codec.encode("Hi") == "B7z · 7Bz · zBz · B"
+  expect (codec.symbol_count(2), codec.encoded_length(2), codec.max_encoded_size(2)) == (10, 19, 32)
+  expect_bytes(codec, "b7Z · 7bZ · ZbZ · b", "Hi")
+}
+
 test "case can't be ignored if it tells two symbols apart" {
   expect any_case(samples.base64) fails :symbol_in_both_cases('A')
   expect any_case("0z1Z") fails :symbol_in_both_cases('z')

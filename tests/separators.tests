@@ -1,5 +1,5 @@
 import anybase { Codec, DecodeError, Options }
-import ./helpers { encode_chunks }
+import ./helpers { encode_chunks, expect_bytes, expect_error }
 import ./model { Model }
 import ./samples { Count, Width, hex }
 
@@ -14,6 +14,19 @@ test "a break can be any text, and can fall inside a block or an ending" {
   codec = Codec(samples.decimal, Options { max_block_bytes: 2, line_width: 3, line_break: " · " })
   expect codec.encode([255, 255, 7]) == "655 · 350 · 07"
   expect codec.decode("655 · 350 · 07") == [255, 255, 7]
+}
+
+test "an empty break adds nothing to the text, and makes nothing a separator" {
+  codec = Codec(hex, Options { line_width: 3, line_break: "" })
+  expect codec.encode([1, 2, 3, 4]) == "01020304"
+  expect codec.encoded_length(4) == 8
+  expect_error(codec, "01\n", :unknown_symbol('\n'), 2)
+}
+
+test "a separator doesn't end a text, so two texts in a row can decode as one" {
+  codec = Codec(samples.base64, Options { ignored: "\n" })
+  expect codec.encode("a") == "YQ"
+  expect_bytes(codec, "YQ\nYQ", [0x61, 0x06, 0x10])
 }
 
 test "separators are skipped wherever they are" {
