@@ -16,9 +16,9 @@ part format_lemmas
 part lengths_lemmas
 
 import ./core/alphabet {
-  Alphabet, digits_are_symbols, digits_join, is_usable, places_shift, readable_join,
-  readable_prefix, retyped_is_read_alike, retyped_starts_alike, separators_are_skipped,
-  symbol_is_read, symbols_keep_order, usable_in_any_order,
+  Alphabet, digits_are_symbols, digits_join, is_usable, readable_join, readable_prefix,
+  retyped_is_read_alike, retyped_starts_alike, separators_are_skipped, symbol_is_read,
+  symbols_keep_order, usable_in_any_order,
 }
 import ./core/base { Base, Shape }
 import ./core/check {
@@ -34,6 +34,7 @@ import ./core/format {
 import ./core/group { Digit }
 import ./core/layout { Layout, is_allowed_limit, width_for }
 import ./core/numerals { are_digits }
+import ./core/offsets { Offsets, Scanned }
 
 pub type AlphabetError = alphabet.AlphabetError
 pub type LimitTooSmall = layout.LimitTooSmall

@@ -60,12 +60,11 @@ type Reader {
   offset: Int = 0,              // of the first byte that hasn't been scanned
   partial_char: List<u8> = [],  // the start of a character that the last chunk cut off
   pending: List<Digit> = [],    // scanned, but not yet converted
-  pending_offset: Int = 0,      // of the first pending digit's symbol
 
   // The last digits so far may be the check, so they become pending only when others follow them.
   held: List<Digit> = [],
-  held_offsets: List<Int> = [],            // of each held digit's symbol
   remainder: Remainder = first_remainder,  // of all the digits before the held ones
+  offsets: Offsets = Offsets(),            // of the pending and held digits
 }
   claim are_digits(@codec.layout.radix, @pending), are_digits(@codec.layout.radix, @held)
 
@@ -153,7 +152,7 @@ fn Reader.finish(self) -> List<u8> fails DecodeError {
 
   ending = @read_ending()
   if not @held.is_empty() and @held != @codec.check.digits(@remainder) {
-    fail DecodeError { offset: @held_offsets[0], problem: :wrong_check }
+    fail DecodeError { offset: @offsets.held[0], problem: :wrong_check }
   }
 
   ending
@@ -168,10 +167,10 @@ fn Reader.read_ending(self) -> List<u8> fails DecodeError {
 
   if @pending.is_empty() { return [] }
   if @codec.layout.longest_in(@pending.size) is none {
-    fail DecodeError { offset: @pending_offset, problem: :impossible_length }
+    fail DecodeError { offset: @offsets.first_pending, problem: :impossible_length }
   }
 
-  @ending() else fail DecodeError { offset: @pending_offset, problem: :impossible_block }
+  @ending() else fail DecodeError { offset: @offsets.first_pending, problem: :impossible_block }
 }
 
 fn Reader.read(edit self, text: [u8]) -> List<u8> fails DecodeError {
@@ -201,7 +200,7 @@ fn Reader.read(edit self, text: [u8]) -> List<u8> fails DecodeError {
   loop {
     decreases rest.size
     invariant @offset + rest.size == start.offset + text.size
-    invariant @has_no_block(), is_whole(codec.layout.value, bytes)  // No block is left waiting.
+    invariant @is_settled(), is_whole(codec.layout.value, bytes)  // No block is left waiting.
     invariant every later: List<u8> {
       codec.first_error(start, text + later) == codec.first_error(@progress(), rest + later)
     }
@@ -260,18 +259,22 @@ fn could_be_completed(start: [u8]) -> Bool {
 }
 
 // The blocks before a bad character are checked first, so that the earliest error is reported.
-fn Reader.read_piece(edit self, piece: [u8], edit bytes: List<u8>) fails DecodeError {
-  proved require is_whole(@codec.layout.value, bytes), @has_room(piece.size), @has_no_block()
+// This and what it calls of `Offsets` are inlined since short texts would pay for the calls.
+inline fn Reader.read_piece(edit self, piece: [u8], edit bytes: List<u8>) fails DecodeError {
+  proved require is_whole(@codec.layout.value, bytes), @has_room(piece.size), @is_settled()
 
   spec codec = old @codec
-  spec size = codec.alphabet.readable_size(piece)
-  spec stop = codec.advanced((old self).progress(), piece[..size])
+  spec readable = codec.alphabet.readable_size(piece)
+  spec stop = codec.advanced((old self).progress(), piece[..readable])
 
-  claim if fails error { codec.visible_error(stop, piece[size..]) == error.refusal() }
+  claim if fails error {
+    codec.visible_error(stop, piece[readable..]) == error.refusal()
+  }
+
   claim if succeeds {
-    size == piece.size
+    readable == piece.size
       and @progress() == stop
-      and @has_no_block()
+      and @is_settled()
       and is_whole(codec.layout.value, bytes)
       and input_digits(codec.layout.value, bytes) + @pending + @held
         == input_digits(codec.layout.value, old bytes)
@@ -281,31 +284,30 @@ fn Reader.read_piece(edit self, piece: [u8], edit bytes: List<u8>) fails DecodeE
   }
 
   // Converting a large block is slow, so separators alone mustn't set it off.
-  claim if codec.alphabet.digits_in(piece[..size]).size == 0 { Base.to_bytes never called }
+  claim if codec.alphabet.digits_in(piece[..readable]).size == 0 { Base.to_bytes never called }
 
-  waiting = @pending.size
-  scanned = @scan(piece)
-  added = @pending.size - waiting
-  if added > 0 {
+  waiting = @unconverted()
+  size = @scan(piece)
+  scanned = Scanned { text: piece[..size], offset: @offset, digits: @unconverted() - waiting }
+  if scanned.digits > 0 {
     @convert_blocks(edit bytes)
     prove @pending == stop.pending
-    if 1 <= @pending.size <= added {
-      @pending_offset =
-        @held_offsets.get(added - @pending.size) else @locate_pending(piece[..scanned])
-    }
-
-    if @has_impossible_block() {
-      fail DecodeError { offset: @pending_offset, problem: :impossible_block }
-    }
+    @offsets.advance(@codec.alphabet.value, scanned, @pending.size, @held.size)
+    @refuse_impossible_block()
   }
 
-  if @codec.check_symbols() > 0 { @locate_held(piece[..scanned]) }
-  @offset += scanned
-  if scanned < piece.size {
-    (char, _) = piece.decode_char(scanned)
-      else fail DecodeError { offset: @offset, problem: :not_utf8 }
-    fail DecodeError { offset: @offset, problem: :unknown_symbol(char) }
-  }
+  @offset += size
+  if size < piece.size { fail bad_character(piece[size..], @offset) }
+}
+
+fn Reader.unconverted(self) -> Int { @pending.size + @held.size }
+
+// The error for a text that starts with neither a symbol nor a separator.
+fn bad_character(text: [u8], offset: Int) -> DecodeError {
+  claim result.offset == offset, result.problem == problem_with(text)
+
+  (char, _) = text.decode_char(0) else return DecodeError { offset, problem: :not_utf8 }
+  DecodeError { offset, problem: :unknown_symbol(char) }
 }
 
 // Makes the piece's digits pending, apart from those that may be the check. Returns the number of
@@ -328,31 +330,6 @@ fn Reader.scan(edit self, piece: [u8]) -> Size {
   @pending.extend(released)
   @held.remove_range(0, released.size)
   scanned
-}
-
-// Returns the offset of the first pending digit's symbol, which is in the text that was just
-// scanned.
-fn Reader.locate_pending(self, text: [u8]) -> Int {
-  spec places = @codec.alphabet.places_in(text, @offset)
-
-  proved require @has_room(text.size), 1 <= @pending.size + @held.size <= places.size
-
-  claim result == places[places.size - @pending.size - @held.size]
-
-  proof places_shift(@codec.alphabet.value, text, 0, @offset)
-  @offset + (@codec.alphabet.find_last_symbols(text, @pending.size + @held.size) else never)
-}
-
-fn Reader.locate_held(edit self, text: [u8]) {
-  spec offsets = old @held_offsets + (old @codec).alphabet.places_in(text, old @offset)
-
-  proved require @has_room(text.size),
-    @held.size <= @held_offsets.size + @codec.alphabet.digits_in(text).size
-
-  claim @held_offsets == offsets[offsets.size - @held.size..]
-
-  @held_offsets.append(@codec.alphabet.last_places(text, @offset, @held.size))
-  @held_offsets.remove_range(0, @held_offsets.size - @held.size)
 }
 
 // Converts the pending digits, up to the first block that's incomplete or whose number is too
@@ -379,11 +356,16 @@ fn Reader.convert_blocks(edit self, edit bytes: List<u8>) {
 
 // Above 256 symbols an ending can be as wide as a block, so a block that didn't convert may still
 // be valid, as long as no symbol follows it.
-fn Reader.has_impossible_block(self) -> Bool {
-  claim result == is_impossible(@codec.layout.value, @pending)
+fn Reader.refuse_impossible_block(self) fails DecodeError {
+  claim fails == is_impossible(@codec.layout.value, @pending)
+  claim if fails error {
+    error.offset == @offsets.first_pending and error.problem == :impossible_block
+  }
 
   width = @codec.block_symbols()
-  @pending.size > width or (@pending.size == width and @ending() is none)
+  if @pending.size > width or (@pending.size == width and @ending() is none) {
+    fail DecodeError { offset: @offsets.first_pending, problem: :impossible_block }
+  }
 }
 
 fn Reader.ending(self) -> List<u8>? {

@@ -4,20 +4,17 @@ spec fn Reader.progress(self) -> Progress {
   Progress {
     offset: @offset,
     pending: @pending,
-    pending_offset: if @pending.is_empty() { 0 } else { @pending_offset },
+    pending_offset: if @pending.is_empty() { 0 } else { @offsets.first_pending },
     held: @held,
-    held_offsets: @held_offsets,
+    held_offsets: @offsets.held,
     remainder: @remainder,
   }
 }
 
-// The pending digits can be neither converted nor refused until more is known. No more
-// digits are held than the check has, and each has its offset.
+// The pending digits can be neither converted nor refused until more is known.
 spec fn Reader.has_no_block(self) -> Bool {
   not starts_with_block(@codec.layout.value, @pending)
     and not is_impossible(@codec.layout.value, @pending)
-    and @held.size == @held_offsets.size
-    and @held.size <= @codec.check.symbols
 }
 
 // Each held digit has its offset, and no more are held than the check has.
@@ -28,7 +25,11 @@ spec fn Codec.can_reach(self, progress: Progress) -> Bool {
     and progress.remainder >= 0
 }
 
-spec fn Reader.is_waiting(self) -> Bool { @has_no_block() and is_partial_char(@partial_char) }
+// What holds between one piece and the next.
+spec fn Reader.is_settled(self) -> Bool { @has_no_block() and @codec.can_reach(@progress()) }
+
+// What holds between one chunk and the next.
+spec fn Reader.is_waiting(self) -> Bool { @is_settled() and is_partial_char(@partial_char) }
 
 // `Int.max_value()` is an ordinary function, which a `proved require` can't reach (see `Layout`).
 spec fn Reader.has_room(self, size: Int) -> Bool { @offset + size < 1 << 63 }

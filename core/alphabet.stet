@@ -303,18 +303,24 @@ fn Alphabet.meaning(self, char: Char) -> Meaning {
   if Int(char) < 128 { @byte_meanings[Int(char)] } else { @meanings.get(char) else unknown }
 }
 
-// Returns where the last `count` symbols of the text begin, or none if it doesn't have that many.
-pub fn Alphabet.find_last_symbols(self, text: [u8], count: Size) -> Size? {
-  require count >= 1
+// Goes back `count` symbols from `end`, and returns where that symbol begins, or none if there
+// aren't that many.
+pub fn Alphabet.find_symbol_before(self, text: [u8], end: Size, count: Size) -> Size? {
+  require end <= text.size, count >= 1
 
   spec places = @places_in(text, 0)
+  spec from_last = @places_in(text[end..], end).size + count
 
-  claim (result is none) == (places.size < count)
-  claim if result is some(at) { at == places[places.size - count] and at < text.size }
+  claim (result is none) == (places.size < from_last)
+  claim if result is some(at) {
+    at < end
+      and at == places[places.size - from_last]
+      and @places_in(text[at..], at).size == from_last
+  }
 
   var left = count
-  for at in reverse 0..text.size {
-    invariant left >= 1, left == count - @places_in(text[at..], at).size
+  for at in reverse 0..end {
+    invariant left >= 1, left == from_last - @places_in(text[at..], at).size
 
     proof places_of_suffix(self, text, 0, at)
     if @has_symbol_at(text, at) {
@@ -324,27 +330,6 @@ pub fn Alphabet.find_last_symbols(self, text: [u8], count: Size) -> Size? {
   }
 
   none
-}
-
-// Returns where each of the text's last symbols begins, up to `count` of them, if the text begins
-// at `offset`.
-pub fn Alphabet.last_places(self, text: [u8], offset: Int, count: Size) -> List<Int> {
-  proved require offset + text.size < 1 << 63
-
-  spec all = @places_in(text, offset)
-
-  claim result == all[max(all.size - count, 0)..]
-
-  var places = List<Int>()
-  for at in reverse 0..text.size {
-    invariant places == @places_in(text[at..], offset + at), places.size <= count
-
-    proof places_of_suffix(self, text, offset, at + 1)
-    if places.size == count { break }
-    if @has_symbol_at(text, at) { places.insert(0, offset + at) }
-  }
-
-  places
 }
 
 inline fn Alphabet.has_symbol_at(self, text: [u8], at: Size) -> Bool {
