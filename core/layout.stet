@@ -1,32 +1,15 @@
 // Works out how many symbols each number of bytes needs, and which block size wastes the least.
 
+part limit
+part widths
+part layout_lemmas
+
 import big { Nat }
 
 // The number of symbols in an alphabet. Unicode has fewer characters than the upper bound.
 pub type Radix = Int where 2 <= it <= 0x11_0000
 
 type BlockLimit = Int where it >= 1
-
-// The time to try every size up to a limit grows with its square.
-const largest_limit = 10_000
-
-// The limit on a block's size leaves no room for a byte. Both numbers are in bytes.
-pub data LimitTooSmall { limit: Int, least: Int }
-
-LimitTooSmall is Shown {
-  fn text(self) -> Text {
-    "a block limit of {@limit} bytes is too small: the least is {@least}"
-  }
-}
-
-// The limit on a block's size is more than this alphabet allows. Both numbers are in bytes.
-pub data LimitTooLarge { limit: Int, largest: Int }
-
-LimitTooLarge is Shown {
-  fn text(self) -> Text {
-    "a block limit of {@limit} bytes is too large: this alphabet allows at most {@largest}"
-  }
-}
 
 pub type Layout {
   pub readonly radix: Radix,
@@ -76,11 +59,7 @@ pub fn Layout.new(radix: Radix, max_block_bytes: Int) -> Layout
     }
   }
 
-  if max_block_bytes < 1 { fail LimitTooSmall { limit: max_block_bytes, least: 1 } }
-  if max_block_bytes > largest_limit and not can_waste_nothing(radix) {
-    fail LimitTooLarge { limit: max_block_bytes, largest: largest_limit }
-  }
-
+  refuse_bad_limit(radix, max_block_bytes)
   var widths = narrowest_widths(radix, max_block_bytes)
   block_bytes = least_wasteful(widths)
   block_symbols = widths[block_bytes]
@@ -133,9 +112,6 @@ pub fn Layout.most_bytes_for(self, symbols: Size) -> Int? {
 
   symbols / @block_symbols * @block_bytes + try @longest_in(symbols % @block_symbols)
 }
-
-// Whether some small block's symbols hold exactly its bits, so that the search stops there.
-fn can_waste_nothing(radix: Radix) -> Bool { radix <= 256 and radix.is_power_of_two() }
 
 // Gives each number of bytes in turn the narrowest width that has room for all of its values,
 // beside those of the shorter inputs that already have that width. Two lengths can only share a
@@ -204,204 +180,4 @@ fn least_wasteful(widths: [Size]) -> Size {
   }
 
   best
-}
-
-// The rest of this file defines the allowed limits and the format's widths, for the claims.
-
-pub spec fn is_allowed_limit(symbols: Int, limit: Int) -> Bool {
-  limit >= 1 and (limit <= 10_000 or symbols is 2 | 4 | 8 | 16 | 32 | 64 | 128 | 256)
-}
-
-// The number of symbols in an input's whole blocks and its ending.
-pub spec fn Layout.text_width(self, bytes: Int) -> Int {
-  bytes / @block_bytes * @block_symbols + width_for(@radix, bytes % @block_bytes)
-}
-
-// Inputs of one length share the width of those that are a byte shorter if there's room. Otherwise
-// they take the next width that holds them.
-pub spec fn width_for(radix: Radix, bytes: Int) -> Int { allotment(radix, bytes).0 }
-
-// How many texts of that width are taken, by this length and by the shorter ones that share it.
-pub spec fn texts_used(radix: Radix, bytes: Int) -> Int { allotment(radix, bytes).1 }
-
-// Every text of this length's width stands for an input of this length.
-spec fn wastes_nothing(radix: Radix, bytes: Int) -> Bool {
-  radix.power(width_for(radix, bytes)) == Int(256).power(bytes)
-}
-
-spec fn shares_width(radix: Radix, bytes: Int) -> Bool {
-  texts_used(radix, bytes - 1) + Int(256).power(bytes) <= radix.power(width_for(radix, bytes - 1))
-}
-
-spec fn allotment(radix: Radix, bytes: Int) -> (Int, Int) {
-  claim result.0 >= 0, result.1 >= 1
-
-  if bytes <= 0 { return (0, 1) }
-  (width, used) = allotment(radix, bytes - 1)
-  values = Int(256).power(bytes)
-  if used + values <= radix.power(width) { return (width, used + values) }
-  (max(width + 1, digits_for(radix, values)), values)
-}
-
-// The fewest digits that can tell `count` things apart.
-spec fn digits_for(radix: Radix, count: Int) -> Int {
-  claim result >= 0, radix.power(result) >= count
-  claim result == 0 or radix.power(result - 1) < count
-
-  if count <= 1 { return 0 }
-  fewer = digits_for(radix, count - 1)
-  if radix.power(fewer) >= count { fewer } else { fewer + 1 }
-}
-
-// Whatever the definition says, no two inputs are ever forced to share a text.
-pub proof fn every_input_has_room(radix: Radix, bytes: Int) {
-  require bytes >= 0
-
-  claim Int(256).power(bytes) <= texts_used(radix, bytes) <= radix.power(width_for(radix, bytes))
-
-  fewest_digits(radix, Int(256).power(bytes), width_for(radix, bytes))
-}
-
-// With up to 256 symbols, marking the endings is free: one symbol fewer couldn't hold the bytes.
-pub proof fn no_symbol_is_spare(radix: Radix, bytes: Int) {
-  require radix <= 256, bytes >= 1
-
-  claim radix.power(width_for(radix, bytes) - 1) < Int(256).power(bytes)
-
-  if bytes > 1 { no_symbol_is_spare(radix, bytes - 1) }
-}
-
-// Eight symbols of this many bits each hold exactly this many bytes.
-proof fn eight_symbols_waste_nothing(radix: Radix, bits: Int) {
-  require 1 <= bits <= 8, radix == 1 << bits
-
-  claim wastes_nothing(radix, bits)
-
-  power_of_power(2, bits, 8)
-  power_of_power(2, 8, bits)
-  every_input_has_room(radix, bits)
-  no_symbol_is_spare(radix, bits)
-  power_grows_with_exponent(radix, 8, width_for(radix, bits) - 1)
-  prove width_for(radix, bits) == 8  // Fewer symbols have no room, and more would leave one spare.
-}
-
-// A size that's as good as one that wastes nothing is as good as any other.
-proof fn no_size_does_better(radix: Radix, best: Int, exact: Int, other: Int) {
-  require best >= 1, exact >= 1, other >= 1, wastes_nothing(radix, exact)
-  require width_for(radix, best) * exact <= width_for(radix, exact) * best
-
-  claim width_for(radix, best) * other <= width_for(radix, other) * best
-
-  // Compare the two on an input that's a whole number of blocks of each size.
-  exact_width = width_for(radix, exact)
-  other_width = width_for(radix, other)
-  every_input_has_room(radix, other)
-  power_grows_with_base(Int(256).power(other), radix.power(other_width), exact)
-  power_of_power(256, other, exact)
-  power_of_power(256, exact, other)
-  power_of_power(radix, other_width, exact)
-  power_of_power(radix, exact_width, other)
-  power_grows_with_exponent(radix, other_width * exact, exact_width * other)
-  prove exact_width * other <= other_width * exact  // So the exact size takes no more symbols.
-}
-
-pub proof fn widths_rise(radix: Radix, shorter: Int, longer: Int) {
-  require 0 <= shorter <= longer
-
-  claim width_for(radix, shorter) <= width_for(radix, longer)
-  claim if shorter < longer and (radix <= 256 or shorter == 0) {
-    width_for(radix, shorter) < width_for(radix, longer)
-  }
-
-  if shorter < longer {
-    widths_rise(radix, shorter, longer - 1)
-    if longer > 1 and radix <= 256 { no_symbol_is_spare(radix, longer - 1) }
-  }
-}
-
-// A symbol holds at least one bit, and less than three bytes.
-proof fn width_is_bounded(radix: Radix, bytes: Int) {
-  require bytes >= 0
-
-  spec width = width_for(radix, bytes)
-
-  claim bytes <= 3 * width, width <= 8 * bytes
-
-  // The width has room for the bytes, and three bytes have room for any symbol.
-  every_input_has_room(radix, bytes)
-  power_grows_with_base(radix, 1 << 24, width)
-  power_of_power(256, 3, width)
-
-  // Eight symbols have room for any byte.
-  if bytes > 0 { width_is_bounded(radix, bytes - 1) }
-  power_of_power(2, 8, bytes)
-  power_grows_with_base(2, radix, 8 * bytes)
-  fewest_digits(radix, Int(256).power(bytes), 8 * bytes)
-}
-
-// The number of inputs that are longer than `shorter` bytes, and no longer than `longest`.
-pub spec fn inputs_between(shorter: Int, longest: Int) -> Int {
-  decreases longest - shorter
-
-  claim result >= 0
-
-  if longest <= shorter {
-    0
-  } else {
-    Int(256).power(longest) + inputs_between(shorter, longest - 1)
-  }
-}
-
-pub proof fn shared_width_has_room(radix: Radix, shortest: Int, longest: Int) {
-  require 1 <= shortest <= longest, width_for(radix, shortest) == width_for(radix, longest)
-
-  claim Int(256).power(shortest) + inputs_between(shortest, longest) <= texts_used(radix, longest)
-  claim texts_used(radix, longest) <= radix.power(width_for(radix, longest))
-
-  every_input_has_room(radix, longest)
-  if shortest < longest {
-    widths_rise(radix, shortest, longest - 1)
-    shared_width_has_room(radix, shortest, longest - 1)
-  }
-}
-
-// Above 256 symbols, a width that a length fills exactly would also be that of the length before.
-pub proof fn packed_has_few_symbols(radix: Radix, bytes: Int) {
-  require bytes >= 1, radix.power(width_for(radix, bytes)) == Int(256).power(bytes)
-
-  claim radix <= 256
-
-  every_input_has_room(radix, bytes - 1)
-  power_grows_with_exponent(radix, width_for(radix, bytes - 1), width_for(radix, bytes))
-}
-
-// An ending that's as wide as a block counts as one more block.
-proof fn size_follows_from_width(layout: Layout, bytes: Size) {
-  spec blocks = bytes / layout.block_bytes
-  spec ending = bytes % layout.block_bytes
-  spec width = layout.widths[ending]
-  spec symbols = layout.text_width(bytes)
-
-  claim if width < layout.block_symbols {
-    symbols / layout.block_symbols == blocks and symbols % layout.block_symbols == width
-  } else {
-    layout.radix > 256
-      and symbols / layout.block_symbols == blocks + 1
-      and symbols % layout.block_symbols == 0
-  }
-
-  claim layout.widths.has(symbols % layout.block_symbols)
-  claim every other in ending + 1..layout.widths.size {
-    layout.radix > 256 or layout.widths[other] > width
-  } by {
-    widths_rise(layout.radix, ending, other)
-  }
-
-  widths_rise(layout.radix, ending, layout.block_bytes)
-}
-
-proof fn fewest_digits(radix: Radix, count: Int, width: Int) {
-  require width >= 0
-
-  claim (radix.power(width) >= count) == (width >= digits_for(radix, count))
 }
