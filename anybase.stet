@@ -12,7 +12,6 @@ part lengths
 part definitions
 part encoder_lemmas
 part decoder_lemmas
-part format_lemmas
 part lengths_lemmas
 
 import ./core/alphabet {
@@ -83,11 +82,12 @@ pub data Options {
 
 // A codec never changes, and is cheap to copy.
 pub type Codec {
-  alphabet: Frozen<Alphabet>,
-  layout: Frozen<Layout>,
+  // proved.stet reads the internal fields. Callers can't.
+  internal readonly alphabet: Frozen<Alphabet>,
+  internal readonly layout: Frozen<Layout>,
   base: Frozen<Base>,
   lines: Frozen<Lines>?,
-  check: Frozen<Check>,
+  internal readonly check: Frozen<Check>,
 }
   claim @layout.radix == @alphabet.symbols.size, @base.radix == @layout.radix
   claim @check.radix == @layout.radix

@@ -47,11 +47,10 @@ internal spec fn Decoder.has_given(
   rest: [u8],
 ) -> Bool {
   identical(@reader.codec, codec)
-    and is_whole(codec.format(), bytes)
-    and codec.alphabet.digits_in(text) == input_digits(codec.format(), bytes) + @digits_after(rest)
+    and is_whole(codec.layout.value, bytes)
+    and codec.alphabet.digits_in(text)
+      == input_digits(codec.layout.value, bytes) + @digits_after(rest)
 }
-
-internal spec fn Codec.format(self) -> Layout { @layout.value }
 
 proof fn progress_join(codec: Codec, start: Progress, a: [u8], b: [u8]) {
   require codec.can_reach(start), codec.alphabet.is_readable(a)
@@ -144,4 +143,35 @@ proof fn piece_comes_first(codec: Codec, start: Progress, text: [u8], piece: [u8
     error_is_later(codec, start, piece, rest + later)
     digits_join(codec.alphabet.value, piece, rest + later, 0)
   }
+}
+
+// A text that reads as some bytes has no error.
+proof fn real_text_is_accepted(codec: Codec, text: [u8], bytes: [u8]) {
+  require codec.reads_as(text, bytes)
+
+  claim codec.error_in(text) is none
+
+  ending_is_left(codec.layout.value, bytes)
+}
+
+// If a text has no error, what follows its blocks and its ending is their check.
+internal proof fn accepted_text_has_check(codec: Codec, text: [u8], bytes: [u8]) {
+  spec digits = codec.alphabet.digits_in(text)
+
+  require codec.error_in(text) is none
+  require codec.is_checked(digits, bytes)
+
+  claim codec.reads_as(text, bytes)
+
+  stop = codec.advanced(Progress {}, text)
+  prove text[..codec.alphabet.readable_size(text)] == text
+  prove stop.held == codec.check.digits_for(stop.remainder)
+}
+
+proof fn same_digits_same_input(codec: Codec, a: [u8], b: [u8]) {
+  require codec.digits_for(a) == codec.digits_for(b)
+
+  claim a == b
+
+  inputs_differ(codec.layout.value, a, b)
 }

@@ -80,3 +80,23 @@ proof fn check_goes_on(codec: Codec, remainder: Int, bytes: [u8], later: [u8]) {
     input_digits(layout, later),
   )
 }
+
+proof fn lines_are_read(codec: Codec, digits: [Int], column: Int) {
+  decreases digits.size
+  require are_digits(codec.layout.radix, digits)
+
+  spec text = codec.laid_out(digits, column)
+
+  claim codec.alphabet.is_readable(text), codec.alphabet.digits_in(text) == digits
+
+  if digits.size > 0 {
+    alphabet = codec.alphabet.value
+    symbol = alphabet.symbol_for(digits[0])
+    rest = codec.laid_out(digits[1..], codec.next_column(column))
+    lines_are_read(codec, digits[1..], codec.next_column(column))
+    symbol_is_read(alphabet, digits[0])
+    readable_join(alphabet, symbol, rest)
+    digits_join(alphabet, symbol, rest, 0)
+    digits_join(alphabet, codec.break_at(column), symbol + rest, 0)
+  }
+}

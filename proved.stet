@@ -1,12 +1,16 @@
 // The package's promises that take more than one call, proved of the calls that a user makes. This
 // file has no "pub module" line, so users can't import it.
 
-import ./anybase {
-  Codec, DecodeError, accepted_text_has_check, case_changes_nothing, order_is_kept,
-  same_input_same_symbols, slip_is_not_real,
+part proved_lemmas
+
+import ./anybase { Codec, DecodeError, Progress, accepted_text_has_check }
+import ./core/alphabet {
+  Alphabet, digits_are_symbols, readable_prefix, retyped_is_read_alike, retyped_starts_alike,
+  symbols_keep_order,
 }
-import ./core/check { is_slip }
-import ./core/format { input_join }
+import ./core/check { check_is_the_smallest, is_slip, slip_is_seen }
+import ./core/format { digits_keep_order, input_digits, input_has_width, input_join }
+import ./core/numerals { are_digits }
 
 // All bytes come back exactly, in any alphabet and with any options.
 pub fn bytes_come_back(codec: Codec, bytes: [u8]) -> Bool {
@@ -106,14 +110,14 @@ fn decode_in_chunks(codec: Codec, text: [u8], sizes: [Size]) -> List<u8>? fails 
     chunk = rest.first_items(size)
     prove rest == chunk + rest[chunk.size..]
     blocks = decoder.push(chunk)
-    proof input_join(codec.format(), bytes, blocks)
+    proof input_join(codec.layout.value, bytes, blocks)
     bytes.append(blocks)
     rest = rest[chunk.size..]
   }
 
   if not rest.is_empty() { return none }
   ending = decoder.finish()
-  proof input_join(codec.format(), bytes, ending)
+  proof input_join(codec.layout.value, bytes, ending)
   proof accepted_text_has_check(codec, text, bytes + ending)
   bytes + ending
 }
