@@ -49,6 +49,8 @@ WidthTooSmall is Shown {
   }
 }
 
+// No option needs this, since `Codec.new` tests its own numbers. It's for a caller that would
+// rather refuse one below 1 as it reads it, as the demo does on its command line.
 pub type Positive = Int where it >= 1
 
 // Any number can be given here. `Codec.new` fails if one isn't allowed.
@@ -162,15 +164,19 @@ pub fn Codec.new(symbols: Str, options: Options = Options {}) -> Codec
   var chars = symbols.char_list()
   if options.sortable { chars.sort() }
   proof usable_in_any_order(chars, given, skipped, options.ignore_case)
-  chosen = Alphabet(chars, separators.char_list(), options.ignore_case)
-  proof if options.line_width is not none { separators_are_skipped(chosen, options.line_break) }
 
-  // The fields are made in this order, which decides the error if several options are wrong.
+  // If several things are wrong, the first of these four steps to fail gives the error.
+  chosen = Alphabet(chars, separators.char_list(), options.ignore_case)
+  block_layout = Layout(chosen.radix(), options.max_block_bytes)
+  text_check = Check(chosen.radix(), options.check_symbols)
+  lines = options.line_width.map(width => Frozen.of(Lines(width, options.line_break)))
+
+  proof if options.line_width is not none { separators_are_skipped(chosen, options.line_break) }
   Codec {
-    layout: Frozen.of(Layout(chosen.radix(), options.max_block_bytes)),
+    layout: Frozen.of(block_layout),
     base: Frozen.of(Base(chosen.radix())),
-    check: Frozen.of(Check(chosen.radix(), options.check_symbols)),
-    lines: options.line_width.map(width => Frozen.of(Lines(width, options.line_break))),
+    check: Frozen.of(text_check),
+    lines,
     alphabet: Frozen.of(chosen),
   }
 }

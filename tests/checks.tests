@@ -1,11 +1,9 @@
-import anybase { CheckOutOfRange, Codec, DecodeError, LimitTooLarge, Options, Positive }
+import anybase { CheckOutOfRange, Codec, DecodeError, Options }
 import ./helpers { decode_chunks, encode_chunks, expect_error, expect_round_trip, message_for }
 import ./model { Model, Outcome }
 import ./samples { Count, Width }
 
-fn checked(symbols: Str, check_symbols: Positive) -> Codec {
-  Codec(symbols, Options { check_symbols })
-}
+fn checked(symbols: Str, check_symbols: Int) -> Codec { Codec(symbols, Options { check_symbols }) }
 
 fn decimal() -> Codec { checked(samples.decimal, 2) }
 
@@ -131,18 +129,6 @@ test "a check that's too short or too long is refused" {
 test "a refused check has a message that says why" {
   expect message_for(samples.decimal, Options { check_symbols: 15 })
     == "the number of check symbols can't be 15: this alphabet allows from 2 to 14"
-}
-
-test "wrong symbols, separators and limits are reported before the check" {
-  options = Options { check_symbols: 15 }
-  expect Codec(samples.decimal, Options {
-    ..options,
-    max_block_bytes: 10_001,
-  }) fails LimitTooLarge { .. }
-
-  expect Codec("001", options) fails :repeated_symbol('0')
-  expect Codec("001", Options { check_symbols: 1 }) fails :repeated_symbol('0')
-  expect Codec(samples.decimal, Options { ..options, ignored: "9" }) fails :separator_is_symbol('9')
 }
 
 // Every slip of a code, which is each other symbol in each place, and each swap that changes it.

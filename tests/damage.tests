@@ -1,6 +1,6 @@
 // Compares the package with the model on generated alphabets, options, inputs and damage.
 
-import anybase { Codec, Options, Positive }
+import anybase { Codec, Options }
 import random { Rng }
 import ./helpers { decode_by_byte, decode_chunks, encode_chunks }
 import ./model { Model, Outcome, other_form }
@@ -24,13 +24,13 @@ const broken: List<List<u8>> = [
   [0xf4, 0x90, 0x80, 0x80],
 ]
 
-data Setup { codec: Codec, model: Model, line_width: Positive?, separators: Text }
+data Setup { codec: Codec, model: Model, line_width: Int?, separators: Text }
 
 // The alphabet is shuffled. It starts in ASCII, or just before its characters get wider.
 fn Setup.new(count: Size, limit: Size, has_check: Bool, edit rng: Rng) -> Setup {
   // The model is slow to find a large prime, so a check has at most 2^32 values.
   longest_check = max(2, 32 / count.bit_width())
-  check_symbols: Positive? = if has_check { 2 + rng.below(longest_check - 1) } else { none }
+  check_symbols: Int? = if has_check { 2 + rng.below(longest_check - 1) } else { none }
   skipped = pick([0, 0, 90, 2010, 63_450], edit rng)
   var symbols = List.filled_by(count, i => samples.symbol(skipped + i))
   rng.shuffle(edit symbols)
@@ -41,10 +41,10 @@ fn Setup.of(
   symbols: [Char],
   limit: Size,
   edit rng: Rng,
-  check_symbols: Positive?,
+  check_symbols: Int?,
   ignore_case: Bool = false,
 ) -> Setup {
-  line_width: Positive? = if rng.below(2) == 0 { none } else { 1 + rng.below(12) }
+  line_width: Int? = if rng.below(2) == 0 { none } else { 1 + rng.below(12) }
   options = Options {
     max_block_bytes: limit,
     line_width,
@@ -212,7 +212,7 @@ fn Setup.ignoring_case(limit: Size, edit rng: Rng) -> Setup {
 
   rng.shuffle(edit symbols)
   symbols.truncate(pick([16, 32, 2 + rng.below(symbols.size - 1)], edit rng))
-  check_symbols: Positive? = if rng.below(2) == 0 { none } else { 2 + rng.below(3) }
+  check_symbols: Int? = if rng.below(2) == 0 { none } else { 2 + rng.below(3) }
   Setup.of(symbols, limit, edit rng, check_symbols, ignore_case: true)
 }
 

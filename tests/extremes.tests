@@ -1,4 +1,4 @@
-import anybase { Codec, Options, Positive }
+import anybase { Codec, Options }
 import tasks
 import ./model { Model }
 import ./samples
@@ -31,7 +31,9 @@ test "base 16 is made at once, however high the limit" {
   expect codec.encode([1, 255]) == "01ff"
 }
 
-test "any alphabet that can waste nothing gets the model's block at once" (limit: Positive) {
+type AnyLimit = Int where it >= 1
+
+test "any alphabet that can waste nothing gets the model's block at once" (limit: AnyLimit) {
   for bits in 1..=8 {
     symbols = samples.symbols(1 << bits)
     for max_block_bytes in [limit, Int.max_value()] {

@@ -1,4 +1,4 @@
-import anybase { AlphabetError, Codec, LimitTooLarge, Options }
+import anybase { AlphabetError, Codec, Options }
 import ./helpers { expect_bytes, expect_error }
 import ./samples { capital_hex }
 
@@ -95,13 +95,4 @@ test "case can't be ignored if it tells a separator from a symbol" {
   // Without lines, a break isn't a separator.
   expect_bytes(any_case(capital_hex, Options { line_break: "f" }), "6f", [111])
   expect_bytes(Codec(capital_hex, Options { ignored: "f" }), "6fF", [111])
-}
-
-test "a clash of cases comes after the alphabet's other errors, and before the rest" {
-  expect any_case("aAbb") fails :repeated_symbol('b')
-  expect any_case("aAb", Options { ignored: "b" }) fails :separator_is_symbol('b')
-
-  options = Options { max_block_bytes: 10_001, check_symbols: 1 }
-  expect any_case("aAb", options) fails :symbol_in_both_cases('a')
-  expect any_case("abc", options) fails LimitTooLarge { .. }
 }

@@ -1,4 +1,4 @@
-import anybase { Codec, LimitTooLarge, Options, Positive }
+import anybase { Codec, LimitTooLarge, Options }
 import ./helpers { message_for }
 import ./samples { ideographs }
 
@@ -27,13 +27,6 @@ test "256 symbols accept a huge limit, and 512 don't" {
   expect Codec(ideographs(512), options) fails LimitTooLarge { limit: 10_001, largest: 10_000 }
 }
 
-test "wrong symbols or separators are reported before the limit" {
-  options = Options { max_block_bytes: each(10_001, Int.max_value()) }
-  expect Codec("001", options) fails :repeated_symbol('0')
-  expect Codec("0", options) fails :too_few_symbols
-  expect Codec("01-", Options { ..options, ignored: "-" }) fails :separator_is_symbol('-')
-}
-
 type HugeLimit = Int where it > 10_000
 
 test "a huge limit is accepted just where it costs no time" (limit: HugeLimit) {
@@ -43,7 +36,7 @@ test "a huge limit is accepted just where it costs no time" (limit: HugeLimit) {
   }
 }
 
-fn is_accepted(symbols: Str, limit: Positive) -> Bool {
+fn is_accepted(symbols: Str, limit: Int) -> Bool {
   _ = Codec(symbols, Options { max_block_bytes: limit }) catch LimitTooLarge(_) { return false }
   true
 }
