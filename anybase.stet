@@ -202,7 +202,7 @@ pub fn Codec.block_bytes(self) -> Size { @layout.block_bytes }
 pub fn Codec.block_symbols(self) -> Size { @layout.block_symbols }
 
 // The number of check symbols that end each text, which is 0 if there's no check.
-pub fn Codec.check_symbols(self) -> Size { @check.symbols }
+pub fn Codec.check_symbols(self) -> Size { @check.width }
 
 fn Codec.shape(self) -> Shape { Shape { bytes: @block_bytes(), digits: @block_symbols() } }
 

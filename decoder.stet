@@ -140,7 +140,7 @@ fn Reader.finish(self) -> List<u8> fails DecodeError {
   claim if succeeds {
     @codec.first_error(@progress(), @partial_char) is none
       and @partial_char.is_empty()
-      and @held.size == @codec.check.symbols
+      and @held.size == @codec.check.width
       and @pending == input_digits(@codec.layout.value, result)
   }
 
@@ -174,7 +174,7 @@ fn Reader.read_ending(self) -> List<u8> fails DecodeError {
 }
 
 fn Reader.read(edit self, text: [u8]) -> List<u8> fails DecodeError {
-  proved require @is_waiting(), @has_room(text.size)
+  proved require @is_waiting(), @can_count(text.size)
 
   spec codec = old @codec
   spec start = (old self).progress()
@@ -261,7 +261,7 @@ fn could_be_completed(start: [u8]) -> Bool {
 // The blocks before a bad character are checked first, so that the earliest error is reported.
 // This and what it calls of `Offsets` are inlined since short texts would pay for the calls.
 inline fn Reader.read_piece(edit self, piece: [u8], edit bytes: List<u8>) fails DecodeError {
-  proved require is_whole(@codec.layout.value, bytes), @has_room(piece.size), @is_settled()
+  proved require is_whole(@codec.layout.value, bytes), @can_count(piece.size), @is_settled()
 
   spec codec = old @codec
   spec readable = codec.alphabet.readable_size(piece)
@@ -313,7 +313,7 @@ fn bad_character(text: [u8], offset: Int) -> DecodeError {
 // Makes the piece's digits pending, apart from those that may be the check. Returns the number of
 // bytes before the first bad character.
 fn Reader.scan(edit self, piece: [u8]) -> Size {
-  proved require @held.size <= @codec.check.symbols
+  proved require @held.size <= @codec.check.width
 
   spec codec = old @codec
   spec digits = old @held + codec.alphabet.digits_in(piece[..codec.alphabet.readable_size(piece)])

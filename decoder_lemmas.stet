@@ -20,7 +20,7 @@ spec fn Reader.has_no_block(self) -> Bool {
 // Each held digit has its offset, and no more are held than the check has.
 spec fn Codec.can_reach(self, progress: Progress) -> Bool {
   progress.held.size == progress.held_offsets.size
-    and progress.held.size <= @check.symbols
+    and progress.held.size <= @check.width
     and are_digits(@layout.radix, progress.held)
     and progress.remainder >= 0
 }
@@ -32,7 +32,7 @@ spec fn Reader.is_settled(self) -> Bool { @has_no_block() and @codec.can_reach(@
 spec fn Reader.is_waiting(self) -> Bool { @is_settled() and is_partial_char(@partial_char) }
 
 // `Int.max_value()` is an ordinary function, which a `proved require` can't reach (see `Layout`).
-spec fn Reader.has_room(self, size: Int) -> Bool { @offset + size < 1 << 63 }
+spec fn Reader.can_count(self, size: Int) -> Bool { @offset + size < 1 << 63 }
 
 spec fn is_partial_char(text: [u8]) -> Bool {
   text.size == 0 or (text.size <= 3 and not utf8_whole(text, 0))
@@ -165,7 +165,7 @@ internal proof fn accepted_text_has_check(codec: Codec, text: [u8], bytes: [u8])
 
   stop = codec.advanced(Progress {}, text)
   prove text[..codec.alphabet.readable_size(text)] == text
-  prove stop.held == codec.check.digits_for(stop.remainder)
+  prove stop.held == codec.check.expected_digits(stop.remainder)
 }
 
 proof fn same_digits_same_input(codec: Codec, a: [u8], b: [u8]) {

@@ -63,7 +63,7 @@ internal spec fn Codec.checked_digits(self, remainder: Int, bytes: [u8]) -> [Int
 
 // These are the digits of the bytes, and then as many more as the check has.
 pub spec fn Codec.is_checked(self, digits: [Int], bytes: [u8]) -> Bool {
-  digits.size >= @check.symbols and @check.before_last(digits) == input_digits(@layout.value, bytes)
+  digits.size >= @check.width and @check.before_last(digits) == input_digits(@layout.value, bytes)
 }
 
 // The text for some digits, on a line that already has `column` symbols.
@@ -152,9 +152,9 @@ internal spec fn problem_with(unreadable: [u8]) -> Problem {
 
 // An error that's seen only when the text has ended. The check is judged last.
 internal spec fn Codec.final_error(self, stop: Progress) -> Refusal? {
-  if stop.held.size < @check.symbols { return Refusal { offset: 0, problem: :impossible_length } }
+  if stop.held.size < @check.width { return Refusal { offset: 0, problem: :impossible_length } }
   if @ending_error(stop) is some(refusal) { return refusal }
-  if stop.held == @check.digits_for(stop.remainder) { return none }
+  if stop.held == @check.expected_digits(stop.remainder) { return none }
   Refusal { offset: stop.held_offsets.first() else 0, problem: :wrong_check }
 }
 

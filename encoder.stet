@@ -103,7 +103,7 @@ fn Encoder.write_rest(edit self, edit text: Text) {
   proof lines_join(
     @codec,
     digits,
-    @codec.check.digits_for(@codec.check.remainder_after(@remainder, digits)),
+    @codec.check.expected_digits(@codec.check.remainder_after(@remainder, digits)),
     @column,
   )
   if not @pending.is_empty() {

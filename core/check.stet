@@ -36,26 +36,26 @@ pub const first_remainder: Remainder = 1
 // A check of no symbols stands for no check. It adds nothing to a text, and does no work.
 pub type Check {
   pub readonly radix: Radix,
-  pub readonly symbols: Size,
+  pub readonly width: Size,
   pub readonly values: Int,
   pub readonly prime: Int,
-} where symbols <= 48, 2 <= prime <= most_values, 1 <= values <= most_values
-  claim @values == @radix.power(@symbols)
-  claim @symbols == 0 or (@symbols >= 2 and is_largest_prime_below(@prime, @values))
+} where width <= 48, 2 <= prime <= most_values, 1 <= values <= most_values
+  claim @values == @radix.power(@width)
+  claim @width == 0 or (@width >= 2 and is_largest_prime_below(@prime, @values))
 
 pub fn Check.new(radix: Radix, symbols: Int?) -> Check fails CheckOutOfRange {
   claim succeeds == is_allowed_check(radix, symbols)
-  claim if succeeds { result.radix == radix and result.symbols == (symbols else 0) }
+  claim if succeeds { result.radix == radix and result.width == (symbols else 0) }
   claim if fails error {
     error.symbols == symbols and is_largest_check(radix, error.largest)
   }
 
-  count = symbols else return Check { radix, symbols: 0, values: 1, prime: 2 }
+  count = symbols else return Check { radix, width: 0, values: 1, prime: 2 }
   if count >= 2 and radix.checked_pow(count) is some(values) and values <= most_values {
     proof power_grows_with_exponent(radix, 2, count)
     proof power_grows_with_base(2, radix, count)
     proof power_grows_with_exponent(2, 49, count)
-    return Check { radix, symbols: count, values, prime: largest_prime_below(values) }
+    return Check { radix, width: count, values, prime: largest_prime_below(values) }
   }
 
   proof power_grows_with_base(2, radix, count)
@@ -84,19 +84,19 @@ pub fn Check.add(self, base: Base, remainder: Remainder, digits: [Digit]) -> Rem
 
   claim result == @remainder_after(remainder, digits)
 
-  if @symbols == 0 or digits.is_empty() { return remainder }
+  if @width == 0 or digits.is_empty() { return remainder }
   proof remainder_carries_on(@radix, [remainder], digits, @prime)
   base.remainder(remainder % @prime, digits, @prime)
 }
 
 // Returns the check for the digits that left this remainder.
 pub fn Check.digits(self, remainder: Remainder) -> List<Digit> {
-  claim result == @digits_for(remainder)
+  claim result == @expected_digits(remainder)
 
-  var digits = List.filled(@symbols, Digit(0))
+  var digits = List.filled(@width, Digit(0))
   var number = (2 - Int(i128(remainder) * @values % @prime)).floor_mod(@prime)
   for at in reverse 0..digits.size {
-    invariant number >= 0, numeral(@radix, number, at) + digits[at..] == @digits_for(remainder)
+    invariant number >= 0, numeral(@radix, number, at) + digits[at..] == @expected_digits(remainder)
 
     digits[at] = Digit(number % @radix)
     number /= @radix
@@ -119,31 +119,29 @@ pub spec fn is_largest_check(radix: Int, symbols: Int) -> Bool {
 pub spec fn Check.remainder_after(self, remainder: Int, digits: [Int]) -> Int {
   opaque
 
-  claim if @symbols == 0 or digits.size == 0 { result == remainder }
+  claim if @width == 0 or digits.size == 0 { result == remainder }
 
-  if @symbols == 0 or digits.size == 0 { return remainder }
+  if @width == 0 or digits.size == 0 { return remainder }
   value(@radix, [remainder] + digits) % @prime
 }
 
-pub spec fn Check.digits_for(self, remainder: Int) -> [Int] {
+pub spec fn Check.expected_digits(self, remainder: Int) -> [Int] {
   opaque
 
-  claim result.size == @symbols, are_digits(@radix, result)
+  claim result.size == @width, are_digits(@radix, result)
 
-  numeral(@radix, (@prime + 2 - remainder * @values % @prime) % @prime, @symbols)
+  numeral(@radix, (@prime + 2 - remainder * @values % @prime) % @prime, @width)
 }
 
 // The digits and then the check, if the digits before these left this remainder.
 pub spec fn Check.appended_to(self, remainder: Int, digits: [Int]) -> [Int] {
-  digits + @digits_for(@remainder_after(remainder, digits))
+  digits + @expected_digits(@remainder_after(remainder, digits))
 }
 
 // All but the last items of a list, which would be the check's if the text ended there.
-pub spec fn Check.before_last(self, items: [Int]) -> [Int] {
-  items[..max(items.size - @symbols, 0)]
-}
+pub spec fn Check.before_last(self, items: [Int]) -> [Int] { items[..max(items.size - @width, 0)] }
 
-pub spec fn Check.last_of(self, items: [Int]) -> [Int] { items[max(items.size - @symbols, 0)..] }
+pub spec fn Check.last_of(self, items: [Int]) -> [Int] { items[max(items.size - @width, 0)..] }
 
 // With a 1 in front, the digits are a number that leaves a remainder of 2.
 pub spec fn Check.is_met_by(self, digits: [Int]) -> Bool {

@@ -34,7 +34,7 @@ test "a check has at least 2 symbols, and at most 2^48 values" {
     (0x1_0001, 2),
     (0x11_0000, 2),
   ] {
-    expect Check(radix, 2).symbols == 2 and Check(radix, largest).symbols == largest
+    expect Check(radix, 2).width == 2 and Check(radix, largest).width == largest
     for symbols in [1, largest + 1, Int.max_value()] {
       expect Check(radix, symbols) fails CheckOutOfRange { symbols, largest }
     }

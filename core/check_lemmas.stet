@@ -20,13 +20,13 @@ pub proof fn holding_joins(check: Check, a: [Int], b: [Int]) {
 
 // The check is the one that README.md describes: no smaller one leaves a remainder of 2.
 pub proof fn check_is_the_smallest(check: Check, digits: [Int]) {
-  require check.symbols > 0, are_digits(check.radix, digits)
+  require check.width > 0, are_digits(check.radix, digits)
 
-  spec chosen = check.digits_for(check.remainder_after(first_remainder, digits))
+  spec chosen = check.expected_digits(check.remainder_after(first_remainder, digits))
 
   claim check.is_met_by(digits + chosen)
   claim every other: List<Int> {
-    if other.size == check.symbols
+    if other.size == check.width
         and are_digits(check.radix, other)
         and check.is_met_by(digits + other) {
       value(check.radix, chosen) <= value(check.radix, other)
@@ -45,7 +45,7 @@ pub proof fn check_is_the_smallest(check: Check, digits: [Int]) {
   prime_is_large(check)
   check_is_added(check, digits, chosen)
   gap_is_smallest(remainder * check.values, 0, check.prime)
-  numeral_has_value(check.radix, gap(remainder * check.values, check.prime), check.symbols)
+  numeral_has_value(check.radix, gap(remainder * check.values, check.prime), check.width)
 }
 
 // The least that can be added to a number, to leave a remainder of 2.
@@ -63,7 +63,7 @@ proof fn gap_is_smallest(number: Int, other: Int, prime: Int) {
 }
 
 proof fn check_is_added(check: Check, digits: [Int], last: [Int]) {
-  require check.symbols > 0, last.size == check.symbols
+  require check.width > 0, last.size == check.width
   require are_digits(check.radix, digits), are_digits(check.radix, last)
 
   spec remainder = check.remainder_after(first_remainder, digits)
@@ -77,7 +77,7 @@ proof fn check_is_added(check: Check, digits: [Int], last: [Int]) {
 }
 
 proof fn prime_is_large(check: Check) {
-  require check.symbols > 0
+  require check.width > 0
 
   claim check.prime > check.radix
 
@@ -87,7 +87,7 @@ proof fn prime_is_large(check: Check) {
 // A slip changes the number by a product of factors that are all smaller than the prime, so it
 // changes the remainder.
 pub proof fn slip_is_seen(check: Check, meant: [Int], typed: [Int], at: Int) {
-  require check.symbols > 0, is_slip(meant, typed, at)
+  require check.width > 0, is_slip(meant, typed, at)
   require are_digits(check.radix, meant), are_digits(check.radix, typed)
 
   claim not (check.is_met_by(meant) and check.is_met_by(typed))

@@ -146,5 +146,5 @@ proof fn size_follows_from_width(layout: Layout, bytes: Size) {
 proof fn fewest_digits(radix: Radix, count: Int, width: Int) {
   require width >= 0
 
-  claim (radix.power(width) >= count) == (width >= digits_for(radix, count))
+  claim (radix.power(width) >= count) == (width >= digits_needed(radix, count))
 }

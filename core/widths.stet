@@ -17,16 +17,16 @@ spec fn allotment(radix: Radix, bytes: Int) -> (Int, Int) {
   (width, used) = allotment(radix, bytes - 1)
   values = Int(256).power(bytes)
   if used + values <= radix.power(width) { return (width, used + values) }
-  (max(width + 1, digits_for(radix, values)), values)
+  (max(width + 1, digits_needed(radix, values)), values)
 }
 
 // The fewest digits that can tell `count` things apart.
-spec fn digits_for(radix: Radix, count: Int) -> Int {
+spec fn digits_needed(radix: Radix, count: Int) -> Int {
   claim result >= 0, radix.power(result) >= count
   claim result == 0 or radix.power(result - 1) < count
 
   if count <= 1 { return 0 }
-  fewer = digits_for(radix, count - 1)
+  fewer = digits_needed(radix, count - 1)
   if radix.power(fewer) >= count { fewer } else { fewer + 1 }
 }
 
