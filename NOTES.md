@@ -23,7 +23,7 @@ These hold with any options. With `ignore_case`, a letter's two forms are one sy
 - Accents are never folded, and an unknown letter is named as it was typed.
 - A bad block is reported ahead of a bad character only if the whole block and then a check's worth of symbols come before that character.
 - A text with fewer symbols than its check and no bad character has an impossible length at offset 0, even if it's empty or begins with separators.
-- A `push` that fails returns none of that chunk's bytes, and the decoder then fails in the same way on every later call.
+- A `push` that fails returns none of that chunk's bytes.
 - A chunk that would take a stream past 2^63 - 1 bytes isn't read, and fails as `too_long`.
 - A predicted length that doesn't fit in an Int fails with `TooLong`.
 - The demo ends its text with a newline, and skips CR and LF when it decodes, so it refuses an alphabet that has either.
